@@ -1,0 +1,13 @@
+# Notes
+
+## Open questions about the spec
+- It speaks of "the stated number of digits" and states none. The package states four, as `max_rewrites`.
+- It bounds updates, and says nothing of how long the sign, a comparison or the binary value may take. Here they have no fixed bound.
+
+## Rules that must always hold
+1. An update never rewrites more than four digits, whatever came before it.
+2. A counter's value is always the exact sum of its updates.
+3. Two counters are equal exactly when their values are, whatever their digits.
+4. The sign and the binary value that I'm given are those of that sum.
+5. The record of an update leaves out no digit that it rewrote.
+6. An update hides no other long job, such as a search for a repair or a copy of the digits to a larger block.
