@@ -1,0 +1,42 @@
+// What the tests share: lists of updates, and the plain counter that they're checked against.
+import big
+import random
+import ./counters { Counter, Update }
+
+pub type Change = add(Size) | subtract(Size)
+
+pub fn apply(edit counter: Counter, change: Change) -> ignorable Update {
+  match change {
+    :add(exponent) => counter.add_power(exponent)
+    :subtract(exponent) => counter.subtract_power(exponent)
+  }
+}
+
+pub fn counter_of(changes: [Change]) -> Counter {
+  var counter = Counter.new()
+  for change in changes { apply(edit counter, change) }
+  counter
+}
+
+// The plain counter is an ordinary big integer, which carries as far as it has to.
+pub fn plain_apply(sum: big.Integer, change: Change) -> big.Integer {
+  match change {
+    :add(exponent) => sum.add(big.Integer.from_int(1).shl(exponent))
+    :subtract(exponent) => sum.sub(big.Integer.from_int(1).shl(exponent))
+  }
+}
+
+// Returns updates to a few neighboring places, so that they often meet. Each batch leans one way,
+// since long runs of one sign are rare when adding and subtracting are equally likely.
+pub fn random_changes(seed: u32, count: Size) -> List<Change> {
+  var rng = random.new(seed), changes = List<Change>(), adds_in_ten = 0
+  lowest = rng.below(130)
+  span = 1 + rng.below(if rng.below(4) == 0 { 150 } else { 12 })
+  for at in 0..count {
+    if at % 40 == 0 { adds_in_ten = rng.below(11) }
+    exponent = lowest + rng.below(span)
+    changes.push(if rng.below(10) < adds_in_ten { :add(exponent) } else { :subtract(exponent) })
+  }
+
+  changes
+}
