@@ -37,6 +37,11 @@ pub fn Update.rewrites(self) -> [Rewrite] { @slots[..@size] }
 
 pub type Counter { digits: Digits }
 
+// Counters are equal if their values are, whatever their digits.
+Counter is Equal {
+  fn equals(self, other: Self) -> Bool { @compare(other) == 0 }
+}
+
 // Returns a counter whose value is 0.
 pub fn Counter.new() -> Counter { Counter { digits: Digits.new() } }
 
@@ -52,6 +57,36 @@ pub fn Counter.subtract_power(edit self, exponent: Size) -> ignorable Update {
 
 // Returns the digit as it's stored, which depends on the order of the updates as well as their sum.
 pub fn Counter.digit(self, place: Place) -> Digit { @digits.get(place).digit }
+
+// Returns how many places it takes to show the digits, without leading zeros. The value is less
+// than 2^(width + 1) away from 0. It may be much closer, since digits can cancel.
+pub fn Counter.width(self) -> Int { @digits.width() }
+
+// Returns -1, 0 or 1. It usually reads only the highest page of digits, but it goes on down for as
+// long as they nearly cancel.
+pub fn Counter.sign(self) -> Int { compare_rows(@digits, Digits.new()) }
+
+// Returns -1, 0 or 1, as this counter's value is less than, equal to or greater than the other's.
+pub fn Counter.compare(self, other: Counter) -> Int { compare_rows(@digits, other.digits) }
+
+const page_base: i128 = 1 << digits.page_size
+
+// Subtracts a page at a time, from the top. Two digits differ by at most 4, so once the difference
+// so far is 4 or more, all the lower places together can't undo it.
+fn compare_rows(a: Digits, b: Digits) -> Int {
+  var difference: i128 = 0, pages_left = Int.max_value()
+  while pages_left > 0 and -4 < difference < 4 {
+    if difference == 0 {
+      pages_left = max(a.used_pages(pages_left), b.used_pages(pages_left))
+      if pages_left == 0 { break }
+    }
+
+    pages_left -= 1
+    difference = difference * page_base + a.page_value(pages_left) - b.page_value(pages_left)
+  }
+
+  Int(difference.sign())
+}
 
 // Adding and subtracting are mirror images, so the comments below speak only of adding.
 type Step = i8 where it == 1 or it == -1

@@ -1,5 +1,6 @@
 import big
-import ./helpers { Change, apply, counter_of, plain_apply, random_changes }
+import random
+import ./helpers { Change, apply, counter_of, plain_apply, plain_sum, random_changes }
 
 // Returns the lowest digits, with the lowest first.
 fn Counter.lowest(self, count: Size) -> List<Digit> {
@@ -37,6 +38,8 @@ fn checked_apply(edit counter: Counter, change: Change, count: Size) {
 
   expect counter.lowest(count) == replayed
   expect worth(replayed) == sum
+  expect counter.sign() == sum.sign()
+  expect counter.width() == (replayed.find_last_where(digit => digit != 0) else -1) + 1
   expect_runs_are_in_order(counter, count)
 }
 
@@ -102,4 +105,45 @@ test "the largest exponent can carry" {
   var counter = Counter.new()
   for _ in 0..4 { counter.add_power(top) }
   expect counter.digit(top) + 2 * counter.digit(top + 1) + 4 * counter.digit(top + 2) == 4
+}
+
+test "the top digit doesn't settle the sign" {
+  // 4 - 2 - 1 - 1 is 0, but it's stored as a 1 above a -2.
+  low = each(0, 62, 63, 64, 4095, 1 << 40)
+  var counter = counter_of([:add(low + 2), :subtract(low + 1), :subtract(low), :subtract(low)])
+  expect counter.digit(low + 2) == 1 and counter.digit(low + 1) == -2
+  expect counter.sign() == 0 and counter == Counter.new()
+  counter.subtract_power(0)
+  expect counter.sign() == -1 and counter != Counter.new()
+}
+
+test "the lowest digit can settle a comparison of wide counters" {
+  // 2^500, less each power below it, is 1.
+  var counter = counter_of([Change.add(500)] + List.filled_by(500, n => Change.subtract(n)))
+  expect counter.width() == 501 and counter.sign() == 1
+  expect counter == counter_of([:add(0)])
+  expect counter.compare(counter_of([:add(1)])) == -1
+}
+
+test "the same updates in another order give an equal counter, and one more doesn't" (seed: u32) {
+  var changes = random_changes(seed, 200), rng = random.new(seed)
+  first = counter_of(changes)
+  rng.shuffle(edit changes)
+  var second = counter_of(changes)
+  expect first == second and second == first
+  second.add_power(rng.below(300))
+  expect first != second and first.compare(second) == -1 and second.compare(first) == 1
+}
+
+test "counters compare as their sums do" (seed: u32, cut: u8) {
+  changes = random_changes(seed, 256)
+  (a, b) = (changes[..cut], changes[cut..])
+  expect counter_of(a).compare(counter_of(b)) == plain_sum(a).compare(plain_sum(b))
+}
+
+test "a copy doesn't change with its original" {
+  var counter = counter_of([:add(0), :add(5000)])
+  saved = copy counter
+  counter.add_power(5000)
+  expect saved == counter_of([:add(5000), :add(0)]) and saved != counter
 }

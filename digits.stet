@@ -22,9 +22,13 @@ type Height = Int where 0 <= it <= max_height
 type Page {
   digits: [Digit; page_size] = [0; page_size],
   links: [Place; page_size] = [0; page_size],
+  used: u64 = 0,  // A bit for each digit that isn't 0.
 }
 
-type Table { children: [Node; 64] = [:absent; 64] }
+type Table {
+  children: [Node; 64] = [:absent; 64],
+  used: u64 = 0,  // A bit for each child that has a digit other than 0.
+}
 
 // A node of height 0 is a page, and any other is a table. An absent one has only blank cells.
 type Node = absent | page(Box<Page>) | table(Box<Table>)
@@ -45,6 +49,28 @@ pub fn Digits.set(edit self, place: Place, cell: Cell) {
   @root.set(@height, number, place & 63, cell)
 }
 
+// Returns one more than the highest place whose digit isn't 0, or 0 if there's no such place.
+pub fn Digits.width(self) -> Int {
+  number = @used_pages(Int.max_value()) - 1
+  if number < 0 { return 0 }
+  page = @page(number) else panic("a used page is there")
+  number * page_size + page.used.bit_width()
+}
+
+// Takes the lowest `count` pages, drops those at the top that are all 0, and returns how many
+// remain.
+pub fn Digits.used_pages(self, count: Place) -> Place {
+  @root.used_pages(@height, min(count, pages_under(@height)))
+}
+
+// Returns the number that one page's digits make by themselves.
+pub fn Digits.page_value(self, number: Place) -> i128 {
+  page = @page(number) else return 0
+  var value: i128 = 0
+  for digit in reverse page.digits { value = 2 * value + digit }
+  value
+}
+
 fn pages_under(height: Height) -> Int { 1 << (bits_per_level * height) }
 
 fn Digits.page(self, number: Place) -> read Page? {
@@ -61,6 +87,7 @@ fn Digits.page(self, number: Place) -> read Page? {
 
 fn Digits.add_level(edit self) {
   var table = Box.of(Table {})
+  table.used = with_bit(0, 0, @root.is_used())
   swap(edit table.children[0], edit @root)
   @root = :table(table)
   @height += 1
@@ -75,11 +102,43 @@ fn Node.set(edit self, height: Height, number: Place, offset: Int, cell: Cell) {
     :page(page) => {
       page.digits[offset] = cell.digit
       page.links[offset] = cell.link
+      page.used = with_bit(page.used, offset, cell.digit != 0)
     }
     :table(table) => {
       slot = (number >> (bits_per_level * (height - 1))) & 63
       table.children[slot].set(height - 1, number, offset, cell)
+      table.used = with_bit(table.used, slot, table.children[slot].is_used())
     }
     :absent => panic("the node was made above")
   }
+}
+
+fn Node.is_used(self) -> Bool {
+  match self {
+    :absent => false
+    :page(page) => page.used != 0
+    :table(table) => table.used != 0
+  }
+}
+
+// The pages are counted from this node's first. Only the child that `count` ends in can be searched
+// in vain, so this follows at most two paths down.
+fn Node.used_pages(self, height: Height, count: Place) -> Place {
+  if count == 0 or not @is_used() { return 0 }
+  :table(table) = self else return 1
+  shift = bits_per_level * (height - 1)
+  var left = table.used & (u64.max_value() >> (63 - ((count - 1) >> shift)))
+  while left != 0 {
+    slot = left.bit_width() - 1
+    first = slot << shift
+    found = table.children[slot].used_pages(height - 1, min(count - first, 1 << shift))
+    if found > 0 { return first + found }
+    left = with_bit(left, slot, false)
+  }
+
+  0
+}
+
+fn with_bit(bits: u64, at: Int, is_set: Bool) -> u64 {
+  (bits & ~(u64(1) << at)) | (u64(Int(is_set)) << at)
 }

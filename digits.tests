@@ -19,6 +19,34 @@ test "it behaves like a Map of places" (writes: List<(NearEdge, Cell)>, probes: 
   }
 }
 
+test "the last used page is found, after digits have come and gone" (
+  writes: List<(NearEdge, Bool)>,
+  limit: NearEdge,
+) {
+  var digits = Digits.new(), used = Set<Int>()
+  for (edge, stays) in writes {
+    digits.set(edge.place(), Cell { digit: 1 })
+    used.add(edge.place())
+    if not stays {
+      // A link alone doesn't make a page used.
+      digits.set(edge.place(), Cell { link: 1 })
+      _ = used.swap_remove(edge.place())
+    }
+  }
+
+  ends = used.map(place => place / 64 + 1)
+  count = limit.place() / 64
+  expect digits.used_pages(count) == (ends.filter(end => end <= count).max() else 0)
+  expect digits.width() == (used.map(place => place + 1).max() else 0)
+}
+
+test "a page's value can be wider than a word" {
+  var digits = Digits.new()
+  for place in 64..128 { digits.set(place, Cell { digit: -2 }) }
+  expect digits.page_value(1) == 2 - (i128(1) << 65)
+  expect digits.page_value(0) == 0 and digits.page_value(2) == 0
+}
+
 fn Node.count(self) -> Int {
   match self {
     :absent => 0

@@ -26,6 +26,12 @@ pub fn plain_apply(sum: big.Integer, change: Change) -> big.Integer {
   }
 }
 
+pub fn plain_sum(changes: [Change]) -> big.Integer {
+  var sum = big.Integer.from_int(0)
+  for change in changes { sum = plain_apply(sum, change) }
+  sum
+}
+
 // Returns updates to a few neighboring places, so that they often meet. Each batch leans one way,
 // since long runs of one sign are rare when adding and subtracting are equally likely.
 pub fn random_changes(seed: u32, count: Size) -> List<Change> {
