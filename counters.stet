@@ -15,6 +15,7 @@
 
 pub module
 
+import big
 import ./digits { Cell, Digits }
 
 // The most digits that one update rewrites.
@@ -69,6 +70,16 @@ pub fn Counter.sign(self) -> Int { compare_rows(@digits, Digits.new()) }
 // Returns -1, 0 or 1, as this counter's value is less than, equal to or greater than the other's.
 pub fn Counter.compare(self, other: Counter) -> Int { compare_rows(@digits, other.digits) }
 
+// Returns the value as an ordinary integer. This is where the long carries are made, on a copy. It
+// takes memory in proportion to the value's length, so check `width` first if that could be huge.
+pub fn Counter.value(self) -> big.Integer {
+  is_negative = @sign() < 0
+  big.Integer.from_sign_and_magnitude(is_negative, magnitude(@digits, is_negative))
+}
+
+// Returns the value in 0s and 1s, highest first, after a minus sign if it's negative.
+pub fn Counter.binary(self) -> Text { @value().to_radix(2) }
+
 const page_base: i128 = 1 << digits.page_size
 
 // Subtracts a page at a time, from the top. Two digits differ by at most 4, so once the difference
@@ -86,6 +97,30 @@ fn compare_rows(a: Digits, b: Digits) -> Int {
   }
 
   Int(difference.sign())
+}
+
+// A page makes one 64-bit limb and a carry. Limbs of 0 are only stored once a higher one needs
+// them, so digits that cancel take no memory, however high up they are.
+fn magnitude(row: Digits, is_negative: Bool) -> big.Nat {
+  var unread = row.used_page_numbers(), limbs = List<u64>(), number = 0, pending: i128 = 0
+  while pending != 0 or not unread.is_empty() {
+    if unread.last() is some(next) and (pending == 0 or next == number) {
+      number = next
+      _ = unread.pop()
+      pending += if is_negative { -row.page_value(number) } else { row.page_value(number) }
+    }
+
+    limb = u64.wrap(pending)
+    if limb != 0 {
+      limbs.grow_to(number, 0)
+      limbs.push(limb)
+    }
+
+    pending >>= digits.page_size
+    number += 1
+  }
+
+  big.Nat.from_limbs(limbs)
 }
 
 // Adding and subtracting are mirror images, so the comments below speak only of adding.

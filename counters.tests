@@ -38,7 +38,7 @@ fn checked_apply(edit counter: Counter, change: Change, count: Size) {
 
   expect counter.lowest(count) == replayed
   expect worth(replayed) == sum
-  expect counter.sign() == sum.sign()
+  expect counter.sign() == sum.sign() and counter.value() == sum
   expect counter.width() == (replayed.find_last_where(digit => digit != 0) else -1) + 1
   expect_runs_are_in_order(counter, count)
 }
@@ -146,4 +146,29 @@ test "a copy doesn't change with its original" {
   saved = copy counter
   counter.add_power(5000)
   expect saved == counter_of([:add(5000), :add(0)]) and saved != counter
+}
+
+fn binary_of(changes: [Change]) -> Text { counter_of(changes).binary() }
+
+test "the binary value has only 0s and 1s" {
+  expect binary_of([]) == "0"
+  expect binary_of([:add(0), :add(0), :add(0)]) == "11"
+  expect binary_of([:add(4), :subtract(0)]) == "1111"
+  expect binary_of([:subtract(4), :add(1)]) == "-1110"
+  expect binary_of([:add(3), :subtract(3)]) == "0"
+  expect binary_of([:add(63), :add(63)]) == "1" + "0".repeat(64)
+  expect binary_of([:add(300), :subtract(0)]) == "1".repeat(300)
+  expect binary_of([:subtract(300), :subtract(0)]) == "-1" + "0".repeat(299) + "1"
+}
+
+test "the value is the sum when updates are pages apart" (updates: List<(u16, Bool)>) {
+  changes = updates.map(((n, is_add)) => if is_add { Change.add(n) } else { :subtract(n) })
+  expect counter_of(changes).value() == plain_sum(changes)
+}
+
+test "a small value takes little memory, even if huge digits cancel in it" {
+  low = (1 << 50) + each(0, 62, 63)
+  var counter = counter_of([:add(low + 2), :subtract(low + 1), :subtract(low), :subtract(low)])
+  counter.subtract_power(2)
+  expect counter.width() == low + 3 and counter.binary() == "-100"
 }

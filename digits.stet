@@ -63,6 +63,17 @@ pub fn Digits.used_pages(self, count: Place) -> Place {
   @root.used_pages(@height, min(count, pages_under(@height)))
 }
 
+// Returns the numbers of the pages that have a digit other than 0, highest first.
+pub fn Digits.used_page_numbers(self) -> List<Place> {
+  var numbers = List<Place>(), count = @used_pages(Int.max_value())
+  while count > 0 {
+    numbers.push(count - 1)
+    count = @used_pages(count - 1)
+  }
+
+  numbers
+}
+
 // Returns the number that one page's digits make by themselves.
 pub fn Digits.page_value(self, number: Place) -> i128 {
   page = @page(number) else return 0
