@@ -128,6 +128,7 @@ type Step = i8 where it == 1 or it == -1
 
 fn update(edit row: Digits, place: Size, step: Step) -> Update {
   var record = Update { slots: [Rewrite { place: 0, before: 0, after: 0 }; max_rewrites], size: 0 }
+  row.open_at(place)
   before = row.get(place).digit
   match before * step {
     // 0 + 1 is 1, which would join the run above to whatever is below.

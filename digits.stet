@@ -2,7 +2,7 @@
 //
 // A list would be simpler, but growing one copies every digit, and reaching a distant place fills
 // the whole gap with zeros. Either would spoil a deadline just as a long carry does. Here, a write
-// visits one node on each level, and nothing is ever moved.
+// visits a few nodes on each level at most, and no digit is ever moved.
 
 // A page has 64 places, and a table has 64 children.
 const bits_per_level = 6
@@ -33,20 +33,30 @@ type Table {
 // A node of height 0 is a page, and any other is a table. An absent one has only blank cells.
 type Node = absent | page(Box<Page>) | table(Box<Table>)
 
-// Has a cell for every place, which is blank until it's set.
-pub type Digits { root: Node = :absent, height: Height = 0 }
+// Has a cell for every place, which is blank until it's set. An update mostly stays on one page, so
+// that page is kept open, outside the tree, where it's reached without a walk.
+pub type Digits { open: Box<Page>, open_number: Place, root: Node, height: Height }
 
-pub fn Digits.new() -> Digits { Digits {} }
+pub fn Digits.new() -> Digits {
+  Digits { open: Box.of(Page {}), open_number: 0, root: :absent, height: 0 }
+}
 
-pub fn Digits.get(self, place: Place) -> Cell {
+pub inline fn Digits.get(self, place: Place) -> Cell {
   page = @page(place >> bits_per_level) else return Cell {}
   Cell { digit: page.digits[place & 63], link: page.links[place & 63] }
 }
 
-pub fn Digits.set(edit self, place: Place, cell: Cell) {
+pub inline fn Digits.set(edit self, place: Place, cell: Cell) {
+  @open_at(place)
+  @open.digits[place & 63] = cell.digit
+  @open.links[place & 63] = cell.link
+  @open.used = with_bit(@open.used, place & 63, cell.digit != 0)
+}
+
+// Makes the places around this one quick to reach. It changes no cell.
+pub inline fn Digits.open_at(edit self, place: Place) {
   number = place >> bits_per_level
-  while number >= pages_under(@height) { @add_level() }
-  @root.set(@height, number, place & 63, cell)
+  if number != @open_number { @turn_to(number) }
 }
 
 // Returns one more than the highest place whose digit isn't 0, or 0 if there's no such place.
@@ -60,7 +70,8 @@ pub fn Digits.width(self) -> Int {
 // Takes the lowest `count` pages, drops those at the top that are all 0, and returns how many
 // remain.
 pub fn Digits.used_pages(self, count: Place) -> Place {
-  @root.used_pages(@height, min(count, pages_under(@height)))
+  in_tree = @root.used_pages(@height, min(count, pages_under(@height)))
+  if @open.used != 0 and in_tree <= @open_number < count { @open_number + 1 } else { in_tree }
 }
 
 // Returns the numbers of the pages that have a digit other than 0, highest first.
@@ -84,7 +95,8 @@ pub fn Digits.page_value(self, number: Place) -> i128 {
 
 fn pages_under(height: Height) -> Int { 1 << (bits_per_level * height) }
 
-fn Digits.page(self, number: Place) -> read Page? {
+inline fn Digits.page(self, number: Place) -> read Page? {
+  if number == @open_number { return @open.value }
   if number >= pages_under(@height) { return none }
   var node: read Node = @root
   for height in reverse 0..@height {
@@ -96,6 +108,18 @@ fn Digits.page(self, number: Place) -> read Page? {
   page.value
 }
 
+// Opens another page, and puts the one that was open back in the tree.
+fn Digits.turn_to(edit self, number: Place) {
+  while number >= pages_under(@height) { @add_level() }
+  next = match take @root.exchange(@height, number, :absent) {
+    :page(page) => page
+    else => Box.of(Page {})
+  }
+
+  _ = @root.exchange(@height, @open_number, :page(replace(edit @open, next)))
+  @open_number = number
+}
+
 fn Digits.add_level(edit self) {
   var table = Box.of(Table {})
   table.used = with_bit(0, 0, @root.is_used())
@@ -104,24 +128,15 @@ fn Digits.add_level(edit self) {
   @height += 1
 }
 
-fn Node.set(edit self, height: Height, number: Place, offset: Int, cell: Cell) {
-  if self is :absent {
-    self = if height == 0 { :page(Box.of(Page {})) } else { :table(Box.of(Table {})) }
-  }
-
-  match edit self {
-    :page(page) => {
-      page.digits[offset] = cell.digit
-      page.links[offset] = cell.link
-      page.used = with_bit(page.used, offset, cell.digit != 0)
-    }
-    :table(table) => {
-      slot = (number >> (bits_per_level * (height - 1))) & 63
-      table.children[slot].set(height - 1, number, offset, cell)
-      table.used = with_bit(table.used, slot, table.children[slot].is_used())
-    }
-    :absent => panic("the node was made above")
-  }
+// Puts a node at the bottom of the tree, and returns the one that was there.
+fn Node.exchange(edit self, height: Height, number: Place, take leaf: Node) -> Node {
+  if height == 0 { return replace(edit self, leaf) }
+  if self is not :table(_) { self = :table(Box.of(Table {})) }
+  :table(table) = edit self else panic("it was made a table above")
+  slot = (number >> (bits_per_level * (height - 1))) & 63
+  previous = table.children[slot].exchange(height - 1, number, leaf)
+  table.used = with_bit(table.used, slot, table.children[slot].is_used())
+  previous
 }
 
 fn Node.is_used(self) -> Bool {

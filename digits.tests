@@ -61,6 +61,6 @@ test "the highest place takes one node on each level, and none for the gap" {
   digits.set(Int.max_value(), Cell { digit: -2 })
   expect digits.get(0).digit == 1 and digits.get(Int.max_value()).digit == -2
 
-  // The two paths share the root.
-  expect digits.root.count() == 2 * max_height + 1
+  // The two paths share the root, and one of the two pages is open, outside the tree.
+  expect digits.root.count() == 2 * max_height
 }
