@@ -15,6 +15,8 @@
 
 pub module
 
+part proofs/runs
+
 import big
 import ./digits { Cell, Digits }
 
@@ -37,6 +39,7 @@ pub type Update { slots: [Rewrite; max_rewrites], size: Size } where size <= max
 pub fn Update.rewrites(self) -> [Rewrite] { @slots[..@size] }
 
 pub type Counter { digits: Digits }
+  claim runs_are_in_order(@digits, 0)
 
 // Counters are equal if their values are, whatever their digits.
 Counter is Equal {
@@ -127,6 +130,9 @@ fn magnitude(row: Digits, is_negative: Bool) -> big.Nat {
 type Step = i8 where it == 1 or it == -1
 
 fn update(edit row: Digits, place: Size, step: Step) -> Update {
+  proved require runs_are_in_order(row, 0)
+  claim runs_are_in_order(row, 0)
+
   var record = Update { slots: [Rewrite { place: 0, before: 0, after: 0 }; max_rewrites], size: 0 }
   row.open_at(place)
   before = row.get(place).digit
@@ -151,25 +157,45 @@ fn update(edit row: Digits, place: Size, step: Step) -> Update {
     else => write(edit row, Rewrite { place, before, after: before + step }, 0, edit record)
   }
 
+  proof order_extends_down(old row, row, 0, place)
   record
 }
 
 // Repairs the 2 at the end of the run that starts just above this place, if there's such a run.
 fn repair_above(edit row: Digits, place: Place, step: Step, edit record: Update) {
+  proved require runs_are_in_order(row, place + 1) and record.size <= max_rewrites - 2
+  claim runs_are_in_order(row, place + 1) and not starts_run(row, place + 1, step)
+  claim same_below(old row, row, place + 1)
+  claim record.size <= old record.size + 2
+
   above = row.get(place + 1)
   if above.digit * step <= 0 { return }
   end = place + 1 + above.link
-  if row.get(end).digit == 2 * step { carry(edit row, end, 2 * step, step, edit record) }
+  if row.get(end).digit != 2 * step { return }
+  carry(edit row, end, 2 * step, step, edit record)
+  proof order_extends_down(old row, row, place + 1, end)
 }
 
 // Clears a digit, and adds one to the next.
 fn carry(edit row: Digits, place: Place, before: Digit, step: Step, edit record: Update) {
+  proved require runs_are_in_order(row, place + 1) and not starts_run(row, place + 1, step)
+  proved require record.size <= max_rewrites - 2
+  claim runs_are_in_order(row, place + 1) and row.cell(place).digit == 0
+  claim same_below(old row, row, place)
+  claim record.size == old record.size + 2
+
   write(edit row, Rewrite { place, before, after: 0 }, 0, edit record)
   bump(edit row, place + 1, step, edit record)
 }
 
 // Adds one to a digit that has room for it. A new 1 joins any run above it, and so shares its end.
 fn bump(edit row: Digits, place: Place, step: Step, edit record: Update) {
+  proved require runs_are_in_order(row, place) and not starts_run(row, place, step)
+  proved require record.size < max_rewrites
+  claim runs_are_in_order(row, place)
+  claim same_below(old row, row, place)
+  claim record.size == old record.size + 1
+
   before = row.get(place).digit
   link = if before == 0 { row.get(place + 1).link + 1 } else { 0 }
   write(edit row, Rewrite { place, before, after: before + step }, link, edit record)
@@ -177,6 +203,14 @@ fn bump(edit row: Digits, place: Place, step: Step, edit record: Update) {
 
 // This is the only code that changes a digit or a link, so the record can't miss one.
 fn write(edit row: Digits, rewrite: Rewrite, link: Place, edit record: Update) {
+  proved require record.size < max_rewrites
+  claim row.cell(rewrite.place) == Cell { digit: rewrite.after, link }
+  claim every other: Place {
+    other == rewrite.place or row.cell(other) == (old row).cell(other)
+  }
+
+  claim record.size == old record.size + 1
+
   row.set(rewrite.place, Cell { digit: rewrite.after, link })
   record.slots[record.size] = rewrite
   record.size += 1
