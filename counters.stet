@@ -38,6 +38,17 @@ pub type Update { slots: [Rewrite; max_rewrites], size: Size } where size <= max
 // Returns every write that the update made, in order. A place that it wrote twice is there twice.
 pub fn Update.rewrites(self) -> [Rewrite] { @slots[..@size] }
 
+// For claims: whether every digit and link that the record doesn't list is as it was.
+pub spec fn Update.covers(self, before: Counter, after: Counter) -> Bool {
+  every place: Place {
+    @lists(place) or after.digits.cell(place) == before.digits.cell(place)
+  }
+}
+
+spec fn Update.lists(self, place: Int) -> Bool {
+  any at in 0..@size { @slots[at].place == place }
+}
+
 pub type Counter { digits: Digits }
   claim runs_are_in_order(@digits, 0)
 
@@ -46,16 +57,29 @@ Counter is Equal {
   fn equals(self, other: Self) -> Bool { @compare(other) == 0 }
 }
 
+// For claims: the exact number that the digits stand for.
+pub spec fn Counter.sum(self) -> Int { @digits.total() }
+
 // Returns a counter whose value is 0.
-pub fn Counter.new() -> Counter { Counter { digits: Digits.new() } }
+pub fn Counter.new() -> Counter {
+  claim result.sum() == 0
+
+  Counter { digits: Digits.new() }
+}
 
 // Adds 2^exponent.
 pub fn Counter.add_power(edit self, exponent: Size) -> ignorable Update {
+  claim @sum() == (old self).sum() + (1 << exponent)
+  claim result.covers(old self, self)
+
   update(edit @digits, exponent, 1)
 }
 
 // Subtracts 2^exponent. The value may go below 0.
 pub fn Counter.subtract_power(edit self, exponent: Size) -> ignorable Update {
+  claim @sum() == (old self).sum() - (1 << exponent)
+  claim result.covers(old self, self)
+
   update(edit @digits, exponent, -1)
 }
 
@@ -132,6 +156,10 @@ type Step = i8 where it == 1 or it == -1
 fn update(edit row: Digits, place: Size, step: Step) -> Update {
   proved require runs_are_in_order(row, 0)
   claim runs_are_in_order(row, 0)
+  claim row.total() == (old row).total() + step * (1 << place)
+  claim every other: Place {
+    result.lists(other) or row.cell(other) == (old row).cell(other)
+  }
 
   var record = Update { slots: [Rewrite { place: 0, before: 0, after: 0 }; max_rewrites], size: 0 }
   row.open_at(place)
@@ -154,7 +182,12 @@ fn update(edit row: Digits, place: Size, step: Step) -> Update {
       write(edit row, Rewrite { place, before, after: step }, 0, edit record)
     }
     // A negative digit just gets closer to 0.
-    else => write(edit row, Rewrite { place, before, after: before + step }, 0, edit record)
+    else => {
+      write(edit row, Rewrite { place, before, after: before + step }, 0, edit record)
+      prove every end: Place {
+        if is_run(row, place + 1, end, -step) { is_run(old row, place + 1, end, -step) }
+      }
+    }
   }
 
   proof order_extends_down(old row, row, 0, place)
@@ -166,7 +199,8 @@ fn repair_above(edit row: Digits, place: Place, step: Step, edit record: Update)
   proved require runs_are_in_order(row, place + 1) and record.size <= max_rewrites - 2
   claim runs_are_in_order(row, place + 1) and not starts_run(row, place + 1, step)
   claim same_below(old row, row, place + 1)
-  claim record.size <= old record.size + 2
+  claim row.total() == (old row).total()
+  claim record.size <= old record.size + 2 and records(old record, record, old row, row)
 
   above = row.get(place + 1)
   if above.digit * step <= 0 { return }
@@ -182,7 +216,8 @@ fn carry(edit row: Digits, place: Place, before: Digit, step: Step, edit record:
   proved require record.size <= max_rewrites - 2
   claim runs_are_in_order(row, place + 1) and row.cell(place).digit == 0
   claim same_below(old row, row, place)
-  claim record.size == old record.size + 2
+  claim row.total() == (old row).total() + (2 * step - (old row).cell(place).digit) * (1 << place)
+  claim record.size == old record.size + 2 and records(old record, record, old row, row)
 
   write(edit row, Rewrite { place, before, after: 0 }, 0, edit record)
   bump(edit row, place + 1, step, edit record)
@@ -194,7 +229,8 @@ fn bump(edit row: Digits, place: Place, step: Step, edit record: Update) {
   proved require record.size < max_rewrites
   claim runs_are_in_order(row, place)
   claim same_below(old row, row, place)
-  claim record.size == old record.size + 1
+  claim row.total() == (old row).total() + step * (1 << place)
+  claim record.size == old record.size + 1 and records(old record, record, old row, row)
 
   before = row.get(place).digit
   link = if before == 0 { row.get(place + 1).link + 1 } else { 0 }
@@ -209,9 +245,19 @@ fn write(edit row: Digits, rewrite: Rewrite, link: Place, edit record: Update) {
     other == rewrite.place or row.cell(other) == (old row).cell(other)
   }
 
-  claim record.size == old record.size + 1
+  claim row.total()
+    == (old row).total()
+      + (rewrite.after - (old row).cell(rewrite.place).digit) * (1 << rewrite.place)
+  claim record.size == old record.size + 1 and records(old record, record, old row, row)
 
   row.set(rewrite.place, Cell { digit: rewrite.after, link })
   record.slots[record.size] = rewrite
   record.size += 1
+}
+
+// A step of an update keeps what was recorded, and adds every place that it changes.
+spec fn records(earlier: Update, later: Update, before: Digits, after: Digits) -> Bool {
+  every place: Place {
+    later.lists(place) or (not earlier.lists(place) and after.cell(place) == before.cell(place))
+  }
 }

@@ -4,11 +4,15 @@
 // the whole gap with zeros. Either would spoil a deadline just as a long carry does. Here, a write
 // visits a few nodes on each level at most, and no digit is ever moved.
 
+part proofs/worth
+
 // A page has 64 places, and a table has 64 children.
 const bits_per_level = 6
 pub const page_size = 64
 
-// With this many levels of tables, the tree has room for every place that an Int can number.
+// It takes this many pages to hold every place that an Int can number, and this many levels of
+// tables to reach them.
+pub const max_pages = 1 << 57
 const max_height = 10
 
 pub type Place = Int where it >= 0
@@ -43,8 +47,11 @@ pub type Digits { open: Box<Page>, open_number: Place, root: Node, height: Heigh
 
 pub fn Digits.new() -> Digits {
   claim every place: Place { result.cell(place) == Cell {} }
+  claim result.total() == 0
 
-  Digits { open: Box.of(Page {}), open_number: 0, root: :absent, height: 0 }
+  blank = Digits { open: Box.of(Page {}), open_number: 0, root: :absent, height: 0 }
+  proof zeros_are_worthless(blank, 0, max_pages * page_size)
+  blank
 }
 
 pub inline fn Digits.get(self, place: Place) -> Cell {
@@ -57,23 +64,27 @@ pub inline fn Digits.get(self, place: Place) -> Cell {
 pub inline fn Digits.set(edit self, place: Place, cell: Cell) {
   claim @cell(place) == cell
   claim every other: Place { other == place or @cell(other) == (old self).cell(other) }
+  claim @total() == (old self).total() + (cell.digit - (old self).cell(place).digit) * (1 << place)
 
   @open_at(place)
   @open.set(place & 63, cell)
+  proof one_digit_changed(old self, self, place, 0, max_pages * page_size)
 }
 
 // Makes the places around this one quick to reach. It changes no cell.
 pub inline fn Digits.open_at(edit self, place: Place) {
   claim @open_number == place / page_size
   claim every other: Place { @cell(other) == (old self).cell(other) }
+  claim @total() == (old self).total()
 
   number = place >> bits_per_level
   if number != @open_number { @turn_to(number) }
+  proof one_digit_changed(old self, self, place, 0, max_pages * page_size)
 }
 
 // Returns one more than the highest place whose digit isn't 0, or 0 if there's no such place.
 pub fn Digits.width(self) -> Int {
-  number = @used_pages(Int.max_value()) - 1
+  number = @used_pages(max_pages) - 1
   if number < 0 { return 0 }
   page = @page(number) else panic("a used page is there")
   number * page_size + page.used.bit_width()
@@ -93,7 +104,7 @@ pub fn Digits.used_pages(self, count: Place) -> Place {
 
 // Returns the numbers of the pages that have a digit other than 0, highest first.
 pub fn Digits.used_page_numbers(self) -> List<Place> {
-  var numbers = List<Place>(), count = @used_pages(Int.max_value())
+  var numbers = List<Place>(), count = @used_pages(max_pages)
   while count > 0 {
     numbers.push(count - 1)
     count = @used_pages(count - 1)
@@ -265,6 +276,20 @@ pub spec fn Digits.cell(self, place: Int) -> Cell {
   if place < 0 { return Cell {} }
   page = @contents(place / page_size)
   Cell { digit: page.digits[place % page_size], link: page.links[place % page_size] }
+}
+
+// The number that the digits in start..end make by themselves.
+pub spec fn Digits.worth(self, start: Int, end: Int) -> Int {
+  decreases end - start
+
+  if start >= end { 0 } else { @cell(start).digit + 2 * @worth(start + 1, end) }
+}
+
+// The number that all the digits make.
+pub spec fn Digits.total(self) -> Int {
+  opaque
+
+  @worth(0, max_pages * page_size)
 }
 
 spec fn Digits.contents(self, number: Int) -> Page {
