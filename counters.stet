@@ -15,7 +15,7 @@
 
 pub module
 
-part proofs/runs
+part proofs/runs, proofs/pages
 
 import big
 import ./digits { Cell, Digits }
@@ -54,11 +54,19 @@ pub type Counter { digits: Digits }
 
 // Counters are equal if their values are, whatever their digits.
 Counter is Equal {
-  fn equals(self, other: Self) -> Bool { @compare(other) == 0 }
+  fn equals(self, other: Self) -> Bool {
+    claim result == (@sum() == other.sum())
+
+    @compare(other) == 0
+  }
 }
 
 // For claims: the exact number that the digits stand for.
 pub spec fn Counter.sum(self) -> Int { @digits.total() }
+
+pub spec fn sign_of(n: Int) -> Int {
+  if n < 0 { -1 } else if n == 0 { 0 } else { 1 }
+}
 
 // Returns a counter whose value is 0.
 pub fn Counter.new() -> Counter {
@@ -92,10 +100,18 @@ pub fn Counter.width(self) -> Int { @digits.width() }
 
 // Returns -1, 0 or 1. It usually reads only the highest page of digits, but it goes on down for as
 // long as they nearly cancel.
-pub fn Counter.sign(self) -> Int { compare_rows(@digits, Digits.new()) }
+pub fn Counter.sign(self) -> Int {
+  claim result == sign_of(@sum())
+
+  compare_rows(@digits, Digits.new())
+}
 
 // Returns -1, 0 or 1, as this counter's value is less than, equal to or greater than the other's.
-pub fn Counter.compare(self, other: Counter) -> Int { compare_rows(@digits, other.digits) }
+pub fn Counter.compare(self, other: Counter) -> Int {
+  claim result == sign_of(@sum() - other.sum())
+
+  compare_rows(@digits, other.digits)
+}
 
 // Returns the value as an ordinary integer. This is where the long carries are made, on a copy. It
 // takes memory in proportion to the value's length, so check `width` first if that could be huge.
@@ -112,17 +128,29 @@ const page_base: i128 = 1 << digits.page_size
 // Subtracts a page at a time, from the top. Two digits differ by at most 4, so once the difference
 // so far is 4 or more, all the lower places together can't undo it.
 fn compare_rows(a: Digits, b: Digits) -> Int {
-  var difference: i128 = 0, pages_left = Int.max_value()
+  claim result == sign_of(a.total() - b.total())
+
+  var difference: i128 = 0, pages_left = digits.max_pages
   while pages_left > 0 and -4 < difference < 4 {
+    invariant 0 <= pages_left <= digits.max_pages
+    invariant difference == from_page(a, pages_left) - from_page(b, pages_left)
+    decreases pages_left
+
     if difference == 0 {
-      pages_left = max(a.used_pages(pages_left), b.used_pages(pages_left))
+      used = max(a.used_pages(pages_left), b.used_pages(pages_left))
+      proof blank_pages_scale(a, used, pages_left)
+      proof blank_pages_scale(b, used, pages_left)
+      pages_left = used
       if pages_left == 0 { break }
     }
 
     pages_left -= 1
+    proof one_more_page(a, pages_left)
+    proof one_more_page(b, pages_left)
     difference = difference * page_base + a.page_value(pages_left) - b.page_value(pages_left)
   }
 
+  proof upper_pages_decide(a, b, pages_left)
   Int(difference.sign())
 }
 

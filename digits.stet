@@ -115,9 +115,23 @@ pub fn Digits.used_page_numbers(self) -> List<Place> {
 
 // Returns the number that one page's digits make by themselves.
 pub fn Digits.page_value(self, number: Place) -> i128 {
-  page = @page(number) else return 0
+  claim result == @worth(number * page_size, (number + 1) * page_size)
+  claim -(1 << 65) < result < 1 << 65
+
+  proof worth_is_bounded(self, number * page_size, (number + 1) * page_size)
+  page = @page(number) else {
+    proof zeros_are_worthless(self, number * page_size, (number + 1) * page_size)
+    return 0
+  }
+
   var value: i128 = 0
-  for digit in reverse page.digits { value = 2 * value + digit }
+  for at, digit in reverse page.digits {
+    invariant value == @worth(number * page_size + at, (number + 1) * page_size)
+    invariant -(1 << (65 - at)) + 2 <= value <= (1 << (65 - at)) - 2
+
+    value = 2 * value + digit
+  }
+
   value
 }
 

@@ -22,3 +22,20 @@ proof fn one_digit_changed(before: Digits, after: Digits, place: Int, start: Int
 
   if start < end { one_digit_changed(before, after, place, start + 1, end) }
 }
+
+pub proof fn worth_splits(row: Digits, start: Int, middle: Int, end: Int) {
+  require start <= middle <= end
+  claim row.worth(start, end)
+    == row.worth(start, middle) + (1 << (middle - start)) * row.worth(middle, end)
+  decreases middle - start
+
+  if start < middle { worth_splits(row, start + 1, middle, end) }
+}
+
+pub proof fn worth_is_bounded(row: Digits, start: Int, end: Int) {
+  require start <= end
+  claim row.worth(start, end).abs() <= 2 * (1 << (end - start)) - 2
+  decreases end - start
+
+  if start < end { worth_is_bounded(row, start + 1, end) }
+}
