@@ -116,6 +116,8 @@ pub fn Counter.compare(self, other: Counter) -> Int {
 // Returns the value as an ordinary integer. This is where the long carries are made, on a copy. It
 // takes memory in proportion to the value's length, so check `width` first if that could be huge.
 pub fn Counter.value(self) -> big.Integer {
+  claim result.value() == @sum()
+
   is_negative = @sign() < 0
   big.Integer.from_sign_and_magnitude(is_negative, magnitude(@digits, is_negative))
 }
@@ -157,25 +159,55 @@ fn compare_rows(a: Digits, b: Digits) -> Int {
 // A page makes one 64-bit limb and a carry. Limbs of 0 are only stored once a higher one needs
 // them, so digits that cancel take no memory, however high up they are.
 fn magnitude(row: Digits, is_negative: Bool) -> big.Nat {
+  spec sign = if is_negative { -1 } else { 1 }
+
+  claim result.value() == sign * row.total()
+
   var unread = row.used_page_numbers(), limbs = List<u64>(), number = 0, pending: i128 = 0
   while pending != 0 or not unread.is_empty() {
+    invariant limbs.size <= number and -4 <= pending <= 4 and row.has_no_other_pages(unread, number)
+    invariant sign * row.total()
+      == big.limbs_value(limbs) + (1 << (64 * number)) * (pending + sign * from_page(row, number))
+
+    spec carried = pending
     if unread.last() is some(next) and (pending == 0 or next == number) {
+      proof blank_pages_scale(row, number, next)
+      proof shift_of_sum(64 * number, 64 * (next - number))
       number = next
       _ = unread.pop()
       pending += if is_negative { -row.page_value(number) } else { row.page_value(number) }
+      proof one_more_page(row, number)
+    } else {
+      proof blank_pages_scale(row, number, number + 1)
     }
 
+    spec rest = pending + sign * page_base * from_page(row, number + 1)
+    prove sign * row.total() == big.limbs_value(limbs) + (1 << (64 * number)) * rest
     limb = u64.wrap(pending)
-    if limb != 0 {
-      limbs.grow_to(number, 0)
-      limbs.push(limb)
-    }
-
+    put_limb(edit limbs, number, limb)
     pending >>= digits.page_size
+    prove rest == limb + page_base * (pending + sign * from_page(row, number + 1))
+    proof shift_of_sum(64 * number, 64)
     number += 1
   }
 
+  proof blank_pages_scale(row, number, max(number, digits.max_pages))
   big.Nat.from_limbs(limbs)
+}
+
+fn put_limb(edit limbs: List<u64>, at: Int, limb: u64) {
+  require limbs.size <= at
+  claim limbs.size <= at + 1
+  claim big.limbs_value(limbs) == big.limbs_value(old limbs) + (1 << (64 * at)) * limb
+
+  if limb == 0 { return }
+  limbs.grow_to(at, 0)
+  proof big.value_of_zeros(limbs[old limbs.size..])
+  proof big.value_of_concat(old limbs, limbs[old limbs.size..])
+  prove limbs == old limbs + limbs[old limbs.size..]
+  proof big.value_after_push(limbs, limb)
+  proof limb_place_is_shift(at)
+  limbs.push(limb)
 }
 
 // Adding and subtracting are mirror images, so the comments below speak only of adding.

@@ -104,8 +104,13 @@ pub fn Digits.used_pages(self, count: Place) -> Place {
 
 // Returns the numbers of the pages that have a digit other than 0, highest first.
 pub fn Digits.used_page_numbers(self) -> List<Place> {
+  claim @has_no_other_pages(result, 0)
+
   var numbers = List<Place>(), count = @used_pages(max_pages)
   while count > 0 {
+    invariant count <= max_pages and @has_no_other_pages(numbers, count)
+    decreases count
+
     numbers.push(count - 1)
     count = @used_pages(count - 1)
   }
@@ -290,6 +295,16 @@ pub spec fn Digits.cell(self, place: Int) -> Cell {
   if place < 0 { return Cell {} }
   page = @contents(place / page_size)
   Cell { digit: page.digits[place % page_size], link: page.links[place % page_size] }
+}
+
+// Whether the list, highest first, has every page from `lowest` up that has a digit other than 0.
+pub spec fn Digits.has_no_other_pages(self, numbers: [Place], lowest: Int) -> Bool {
+  (every at, number in numbers {
+    lowest <= number < max_pages and every earlier in 0..at { numbers[earlier] > number }
+  })
+    and every place: Place {
+      if place / page_size >= lowest and @cell(place).digit != 0 { numbers.has(place / page_size) }
+    }
 }
 
 // The number that the digits in start..end make by themselves.
