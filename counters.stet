@@ -15,6 +15,8 @@
 
 pub module
 
+must only panic explicitly
+
 part proofs/runs, proofs/pages
 
 import big
@@ -262,9 +264,10 @@ fn repair_above(edit row: Digits, place: Place, step: Step, edit record: Update)
   claim row.total() == (old row).total()
   claim record.size <= old record.size + 2 and records(old record, record, old row, row)
 
-  above = row.get(place + 1)
+  start = climb(place, 1)
+  above = row.get(start)
   if above.digit * step <= 0 { return }
-  end = place + 1 + above.link
+  end = climb(start, above.link)
   if row.get(end).digit != 2 * step { return }
   carry(edit row, end, 2 * step, step, edit record)
   proof order_extends_down(old row, row, place + 1, end)
@@ -280,7 +283,7 @@ fn carry(edit row: Digits, place: Place, before: Digit, step: Step, edit record:
   claim record.size == old record.size + 2 and records(old record, record, old row, row)
 
   write(edit row, Rewrite { place, before, after: 0 }, 0, edit record)
-  bump(edit row, place + 1, step, edit record)
+  bump(edit row, climb(place, 1), step, edit record)
 }
 
 // Adds one to a digit that has room for it. A new 1 joins any run above it, and so shares its end.
@@ -293,7 +296,7 @@ fn bump(edit row: Digits, place: Place, step: Step, edit record: Update) {
   claim record.size == old record.size + 1 and records(old record, record, old row, row)
 
   before = row.get(place).digit
-  link = if before == 0 { row.get(place + 1).link + 1 } else { 0 }
+  link = if before == 0 { climb(row.get(climb(place, 1)).link, 1) } else { 0 }
   write(edit row, Rewrite { place, before, after: before + step }, link, edit record)
 }
 
@@ -313,6 +316,12 @@ fn write(edit row: Digits, rewrite: Rewrite, link: Place, edit record: Update) {
   row.set(rewrite.place, Cell { digit: rewrite.after, link })
   record.slots[record.size] = rewrite
   record.size += 1
+}
+
+// An exponent is at most 2^56, and it takes more updates than could ever be made for their carries
+// to climb from there to 2^63.
+fn climb(place: Place, distance: Place) -> Place {
+  place.checked_add(distance) else panic("carries stay far below the highest place")
 }
 
 // A step of an update keeps what was recorded, and adds every place that it changes.

@@ -87,7 +87,7 @@ pub fn Digits.width(self) -> Int {
   number = @used_pages(max_pages) - 1
   if number < 0 { return 0 }
   page = @page(number) else panic("a used page is there")
-  number * page_size + page.used.bit_width()
+  (number * page_size).checked_add(page.used.bit_width()) else panic("the highest place is blank")
 }
 
 // Takes the lowest `count` pages, drops those at the top that are all 0, and returns how many
