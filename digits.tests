@@ -64,3 +64,12 @@ test "the highest place takes one node on each level, and none for the gap" {
   // The two paths share the root, and one of the two pages is open, outside the tree.
   expect digits.root.count() == 2 * max_height
 }
+
+test "a write adds at most two nodes on each level" (places: List<NearEdge>) {
+  var digits = Digits.new()
+  for edge in places {
+    before = digits.root.count()
+    digits.set(edge.place(), Cell { digit: 1 })
+    expect digits.root.count() - before <= 2 * (max_height + 1)
+  }
+}
