@@ -136,7 +136,6 @@ fn compare_rows(a: Digits, b: Digits) -> Int {
 
   var difference: i128 = 0, pages_left = digits.max_pages
   while pages_left > 0 and -4 < difference < 4 {
-    invariant 0 <= pages_left <= digits.max_pages
     invariant difference == from_page(a, pages_left) - from_page(b, pages_left)
     decreases pages_left
 
@@ -150,7 +149,7 @@ fn compare_rows(a: Digits, b: Digits) -> Int {
 
     pages_left -= 1
     proof one_more_page(a, pages_left)
-    proof one_more_page(b, pages_left)
+    proof one_more_page(b, pages_left)  // Both sides take the same step.
     difference = difference * page_base + a.page_value(pages_left) - b.page_value(pages_left)
   }
 
@@ -171,7 +170,6 @@ fn magnitude(row: Digits, is_negative: Bool) -> big.Nat {
     invariant sign * row.total()
       == big.limbs_value(limbs) + (1 << (64 * number)) * (pending + sign * from_page(row, number))
 
-    spec carried = pending
     if unread.last() is some(next) and (pending == 0 or next == number) {
       proof blank_pages_scale(row, number, next)
       proof shift_of_sum(64 * number, 64 * (next - number))
@@ -206,7 +204,6 @@ fn put_limb(edit limbs: List<u64>, at: Int, limb: u64) {
   limbs.grow_to(at, 0)
   proof big.value_of_zeros(limbs[old limbs.size..])
   proof big.value_of_concat(old limbs, limbs[old limbs.size..])
-  prove limbs == old limbs + limbs[old limbs.size..]
   proof big.value_after_push(limbs, limb)
   proof limb_place_is_shift(at)
   limbs.push(limb)
@@ -225,6 +222,7 @@ fn update(edit row: Digits, place: Size, step: Step) -> Update {
 
   var record = Update { slots: [Rewrite { place: 0, before: 0, after: 0 }; max_rewrites], size: 0 }
   row.open_at(place)
+  proof order_holds_above(old row, row, place)
   before = row.get(place).digit
   match before * step {
     // 0 + 1 is 1, which would join the run above to whatever is below.
@@ -246,9 +244,7 @@ fn update(edit row: Digits, place: Size, step: Step) -> Update {
     // A negative digit just gets closer to 0.
     else => {
       write(edit row, Rewrite { place, before, after: before + step }, 0, edit record)
-      prove every end: Place {
-        if is_run(row, place + 1, end, -step) { is_run(old row, place + 1, end, -step) }
-      }
+      proof order_holds_above(old row, row, place + 1)
     }
   }
 
@@ -312,6 +308,10 @@ fn write(edit row: Digits, rewrite: Rewrite, link: Place, edit record: Update) {
     == (old row).total()
       + (rewrite.after - (old row).cell(rewrite.place).digit) * (1 << rewrite.place)
   claim record.size == old record.size + 1 and records(old record, record, old row, row)
+  claim runs_are_in_order(row, rewrite.place + 1) == runs_are_in_order(old row, rewrite.place + 1)
+  claim every step: Step {
+    starts_run(row, rewrite.place + 1, step) == starts_run(old row, rewrite.place + 1, step)
+  }
 
   row.set(rewrite.place, Cell { digit: rewrite.after, link })
   record.slots[record.size] = rewrite
@@ -322,11 +322,4 @@ fn write(edit row: Digits, rewrite: Rewrite, link: Place, edit record: Update) {
 // to climb from there to 2^63.
 fn climb(place: Place, distance: Place) -> Place {
   place.checked_add(distance) else panic("carries stay far below the highest place")
-}
-
-// A step of an update keeps what was recorded, and adds every place that it changes.
-spec fn records(earlier: Update, later: Update, before: Digits, after: Digits) -> Bool {
-  every place: Place {
-    later.lists(place) or (not earlier.lists(place) and after.cell(place) == before.cell(place))
-  }
 }

@@ -108,7 +108,6 @@ pub fn Digits.used_page_numbers(self) -> List<Place> {
 
   var numbers = List<Place>(), count = @used_pages(max_pages)
   while count > 0 {
-    invariant count <= max_pages and @has_no_other_pages(numbers, count)
     decreases count
 
     numbers.push(count - 1)
@@ -132,7 +131,6 @@ pub fn Digits.page_value(self, number: Place) -> i128 {
   var value: i128 = 0
   for at, digit in reverse page.digits {
     invariant value == @worth(number * page_size + at, (number + 1) * page_size)
-    invariant -(1 << (65 - at)) + 2 <= value <= (1 << (65 - at)) - 2
 
     value = 2 * value + digit
   }
@@ -189,8 +187,6 @@ fn Digits.turn_to(edit self, number: Place) {
   claim every other: Place { @contents(other) == (old self).contents(other) }
 
   while number >= pages_under(@height) {
-    invariant @open_number == old @open_number
-    invariant every other: Place { @contents(other) == (old self).contents(other) }
     decreases max_height - @height
 
     @add_level()

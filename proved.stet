@@ -29,11 +29,7 @@ fn counter_of(changes: [Change]) -> Counter {
   claim result.sum() == changes.sum(change => amount(change))
 
   var counter = Counter.new()
-  for at, change in changes {
-    invariant counter.sum() == changes[..at].sum(done => amount(done))
-
-    _ = apply(edit counter, change)
-  }
+  for change in changes { _ = apply(edit counter, change) }
 
   counter
 }

@@ -29,6 +29,23 @@ spec fn same_below(before: Digits, after: Digits, limit: Int) -> Bool {
   every place in 0..limit { after.cell(place) == before.cell(place) }
 }
 
+// A step of an update keeps what was recorded, and adds every place that it changes.
+spec fn records(earlier: Update, later: Update, before: Digits, after: Digits) -> Bool {
+  every place: Place {
+    later.lists(place) or (not earlier.lists(place) and after.cell(place) == before.cell(place))
+  }
+}
+
+// The runs from one place up don't depend on anything below it.
+proof fn order_holds_above(before: Digits, after: Digits, lowest: Place) {
+  require runs_are_in_order(before, 0)
+  require every place: Place { place < lowest or after.cell(place) == before.cell(place) }
+  claim runs_are_in_order(after, lowest)
+  claim every step: Step {
+    if before.cell(lowest - 1).digit == 2 * step { not starts_run(after, lowest, step) }
+  }
+}
+
 // If no run reaches up to a place or through it, the rules hold on each side of it separately.
 proof fn order_extends_down(before: Digits, after: Digits, lowest: Int, place: Place) {
   require 0 <= lowest <= place
