@@ -244,7 +244,6 @@ fn update(edit row: Digits, place: Size, step: Step) -> Update {
     // A negative digit just gets closer to 0.
     else => {
       write(edit row, Rewrite { place, before, after: before + step }, 0, edit record)
-      proof order_holds_above(old row, row, place + 1)
     }
   }
 
