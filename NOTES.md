@@ -11,3 +11,8 @@
 4. The sign and the binary value that I'm given are those of that sum.
 5. The record of an update leaves out no digit that it rewrote.
 6. An update hides no other long job, such as a search for a repair or a copy of the digits to a larger block.
+
+## Other rules
+- A place that one update writes twice is in its record twice, and both writes count toward the four.
+- Reading a counter, by `sign`, `value` or a comparison, never changes its digits.
+- An exponent outside 0 to 2^56 is a caller's mistake, and panics.
