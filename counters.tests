@@ -1,6 +1,9 @@
 import big
 import random
-import ./helpers { Change, apply, counter_of, plain_apply, plain_sum, random_changes }
+import ./helpers {
+  Change, apply, change_of, changes_near_edges, counter_of, plain_apply, plain_sum, random_changes,
+}
+import ./plain { PlainCounter }
 
 // Returns the lowest digits, with the lowest first.
 fn Counter.lowest(self, count: Size) -> List<Digit> {
@@ -171,4 +174,31 @@ test "a small value takes little memory, even if huge digits cancel in it" {
   var counter = counter_of([:add(low + 2), :subtract(low + 1), :subtract(low), :subtract(low)])
   counter.subtract_power(2)
   expect counter.width() == low + 3 and counter.binary() == "-100"
+}
+
+fn expect_same_as_plain(changes: [Change]) {
+  var counter = Counter.new(), model = PlainCounter {}
+  for change in changes {
+    record = apply(edit counter, change)
+    expect record.rewrites() == model.apply(change)
+  }
+
+  expect model.digits().all(((place, digit)) => counter.digit(place) == digit)
+  top = model.digits().filter(((_, digit)) => digit != 0).max()
+  expect counter.width() == (top?.0 else -1) + 1
+}
+
+test "generated updates make the same writes as the plain version" (seed: u32) {
+  expect_same_as_plain(changes_near_edges(seed, 30))
+}
+
+test "a small deadline experiment makes the same writes as the plain version" {
+  width = each(40, 4096, 9000)
+  var rng = random.new(1)
+  expect_same_as_plain(
+    List.filled_by(width, n => Change.add(n))
+      + List.filled(10_000, Change.add(0))
+      + List.filled_by(100, turn => change_of(0, turn % 2 == 0))
+      + List.filled_by(20_000, _ => change_of(rng.below(width), rng.below(4) > 0))
+  )
 }

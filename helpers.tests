@@ -46,3 +46,38 @@ pub fn random_changes(seed: u32, count: Size) -> List<Change> {
 
   changes
 }
+
+// Returns updates around a few powers of two, where storage has its edges. They come in sweeps up
+// and down, which make long runs and long links, and in batches that scatter or undo earlier ones.
+pub fn changes_near_edges(seed: u32, batches: Size) -> List<Change> {
+  var rng = random.new(seed), changes = List<Change>()
+  edges = List.filled_by(2, _ => (1 + rng.below(2)) << (6 * rng.below(7)))
+  for _ in 0..batches {
+    lowest = max(0, edges[rng.below(2)] - rng.below(50))
+    span = 1 + rng.below(50)
+    up = List.filled_by(span, at => lowest + at)
+    is_add = rng.below(2) == 0
+    match rng.below(6) {
+      0 => changes += up.map(n => change_of(n, is_add))
+      1 => changes += (up + up.reversed()).map(n => change_of(n, is_add))
+      2 => changes += up.map(_ => change_of(lowest, is_add))
+      3 => changes += changes.last_items(2 * span).reversed().map(change => opposite(change))
+      else => for _ in 0..2 * span {
+        changes.push(change_of(lowest + rng.below(span), is_add == (rng.below(4) > 0)))
+      }
+    }
+  }
+
+  changes
+}
+
+pub fn change_of(exponent: Size, is_add: Bool) -> Change {
+  if is_add { :add(exponent) } else { :subtract(exponent) }
+}
+
+pub fn opposite(change: Change) -> Change {
+  match change {
+    :add(exponent) => :subtract(exponent)
+    :subtract(exponent) => :add(exponent)
+  }
+}
