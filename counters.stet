@@ -17,19 +17,20 @@ pub module
 
 must only panic explicitly
 
-part proofs/runs, proofs/pages
+part proofs/runs, proofs/words
 
 import big
-import ./digits { Cell, Digits }
+import ./digits { Digits }
+import ./pages { Cell }
 
 // The most digits that one update rewrites.
 pub const max_rewrites = 4
 
 // The digit at place n is worth 2^n.
-pub type Place = digits.Place
+pub type Place = pages.Place
 
 // From -2 to 2.
-pub type Digit = digits.Digit
+pub type Digit = pages.Digit
 
 // One write to one digit.
 pub data Rewrite { place: Place, before: Digit, after: Digit }
@@ -100,7 +101,7 @@ pub fn Counter.digit(self, place: Place) -> Digit { @digits.get(place).digit }
 // than 2^(width + 1) away from 0. It may be much closer, since digits can cancel.
 pub fn Counter.width(self) -> Int { @digits.width() }
 
-// Returns -1, 0 or 1. It usually reads only the highest page of digits, but it goes on down for as
+// Returns -1, 0 or 1. It usually reads only the highest word of digits, but it goes on down for as
 // long as they nearly cancel.
 pub fn Counter.sign(self) -> Int {
   claim result == sign_of(@sum())
@@ -127,71 +128,71 @@ pub fn Counter.value(self) -> big.Integer {
 // Returns the value in 0s and 1s, highest first, after a minus sign if it's negative.
 pub fn Counter.binary(self) -> Text { @value().to_radix(2) }
 
-const page_base: i128 = 1 << digits.page_size
+const word_base: i128 = 1 << pages.word_size
 
-// Subtracts a page at a time, from the top. Two digits differ by at most 4, so once the difference
+// Subtracts a word at a time, from the top. Two digits differ by at most 4, so once the difference
 // so far is 4 or more, all the lower places together can't undo it.
 fn compare_rows(a: Digits, b: Digits) -> Int {
   claim result == sign_of(a.total() - b.total())
 
-  var difference: i128 = 0, pages_left = digits.max_pages
-  while pages_left > 0 and -4 < difference < 4 {
-    invariant difference == from_page(a, pages_left) - from_page(b, pages_left)
-    decreases pages_left
+  var difference: i128 = 0, words_left = digits.max_words
+  while words_left > 0 and -4 < difference < 4 {
+    invariant difference == from_word(a, words_left) - from_word(b, words_left)
+    decreases words_left
 
     if difference == 0 {
-      used = max(a.used_pages(pages_left), b.used_pages(pages_left))
-      proof blank_pages_scale(a, used, pages_left)
-      proof blank_pages_scale(b, used, pages_left)
-      pages_left = used
-      if pages_left == 0 { break }
+      used = max(a.used_words(words_left), b.used_words(words_left))
+      proof blank_words_scale(a, used, words_left)
+      proof blank_words_scale(b, used, words_left)
+      words_left = used
+      if words_left == 0 { break }
     }
 
-    pages_left -= 1
-    proof one_more_page(a, pages_left)
-    proof one_more_page(b, pages_left)  // Both sides take the same step.
-    difference = difference * page_base + a.page_value(pages_left) - b.page_value(pages_left)
+    words_left -= 1
+    proof one_more_word(a, words_left)
+    proof one_more_word(b, words_left)  // Both sides take the same step.
+    difference = difference * word_base + a.word_value(words_left) - b.word_value(words_left)
   }
 
-  proof upper_pages_decide(a, b, pages_left)
+  proof upper_words_decide(a, b, words_left)
   Int(difference.sign())
 }
 
-// A page makes one 64-bit limb and a carry. Limbs of 0 are only stored once a higher one needs
+// A word makes one 64-bit limb and a carry. Limbs of 0 are only stored once a higher one needs
 // them, so digits that cancel take no memory, however high up they are.
 fn magnitude(row: Digits, is_negative: Bool) -> big.Nat {
   spec sign = if is_negative { -1 } else { 1 }
 
   claim result.value() == sign * row.total()
 
-  var unread = row.used_page_numbers(), limbs = List<u64>(), number = 0, pending: i128 = 0
+  var unread = row.used_word_numbers(), limbs = List<u64>(), number = 0, pending: i128 = 0
   while pending != 0 or not unread.is_empty() {
-    invariant limbs.size <= number and -4 <= pending <= 4 and row.has_no_other_pages(unread, number)
+    invariant limbs.size <= number and -4 <= pending <= 4 and row.has_no_other_words(unread, number)
     invariant sign * row.total()
-      == big.limbs_value(limbs) + (1 << (64 * number)) * (pending + sign * from_page(row, number))
+      == big.limbs_value(limbs) + (1 << (64 * number)) * (pending + sign * from_word(row, number))
 
     if unread.last() is some(next) and (pending == 0 or next == number) {
-      proof blank_pages_scale(row, number, next)
+      proof blank_words_scale(row, number, next)
       proof shift_of_sum(64 * number, 64 * (next - number))
       number = next
       _ = unread.pop()
-      pending += if is_negative { -row.page_value(number) } else { row.page_value(number) }
-      proof one_more_page(row, number)
+      pending += if is_negative { -row.word_value(number) } else { row.word_value(number) }
+      proof one_more_word(row, number)
     } else {
-      proof blank_pages_scale(row, number, number + 1)
+      proof blank_words_scale(row, number, number + 1)
     }
 
-    spec rest = pending + sign * page_base * from_page(row, number + 1)
+    spec rest = pending + sign * word_base * from_word(row, number + 1)
     prove sign * row.total() == big.limbs_value(limbs) + (1 << (64 * number)) * rest
     limb = u64.wrap(pending)
     put_limb(edit limbs, number, limb)
-    pending >>= digits.page_size
-    prove rest == limb + page_base * (pending + sign * from_page(row, number + 1))
+    pending >>= pages.word_size
+    prove rest == limb + word_base * (pending + sign * from_word(row, number + 1))
     proof shift_of_sum(64 * number, 64)
     number += 1
   }
 
-  proof blank_pages_scale(row, number, max(number, digits.max_pages))
+  proof blank_words_scale(row, number, max(number, digits.max_words))
   big.Nat.from_limbs(limbs)
 }
 
@@ -221,7 +222,6 @@ fn update(edit row: Digits, place: Size, step: Step) -> Update {
   }
 
   var record = Update { slots: [Rewrite { place: 0, before: 0, after: 0 }; max_rewrites], size: 0 }
-  row.open_at(place)
   proof order_holds_above(old row, row, place)
   before = row.get(place).digit
   match before * step {

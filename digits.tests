@@ -1,4 +1,4 @@
-// A place beside an edge between pages or tables, on any level.
+// A place beside an edge between words, pages, shelves or tables, on any level.
 data NearEdge { level: Level, multiple: Multiple, offset: Offset }
 type Level = Int where 0 <= it <= 10
 type Multiple = Int where 1 <= it <= 3
@@ -19,7 +19,7 @@ test "it behaves like a Map of places" (writes: List<(NearEdge, Cell)>, probes: 
   }
 }
 
-test "the last used page is found, after digits have come and gone" (
+test "the last used word is found, after digits have come and gone" (
   writes: List<(NearEdge, Bool)>,
   limit: NearEdge,
 ) {
@@ -36,24 +36,26 @@ test "the last used page is found, after digits have come and gone" (
 
   ends = used.map(place => place / 64 + 1)
   count = limit.place() / 64
-  expect digits.used_pages(count) == (ends.filter(end => end <= count).max() else 0)
+  expect digits.used_words(count) == (ends.filter(end => end <= count).max() else 0)
   expect digits.width() == (used.map(place => place + 1).max() else 0)
 }
 
-test "a page's value can be wider than a word" {
+test "a word's value can be wider than 64 bits" {
   var digits = Digits.new()
   for place in 64..128 { digits.set(place, Cell { digit: -2 }) }
-  expect digits.page_value(1) == 2 - (i128(1) << 65)
-  expect digits.page_value(0) == 0 and digits.page_value(2) == 0
+  expect digits.word_value(1) == 2 - (i128(1) << 65)
+  expect digits.word_value(0) == 0 and digits.word_value(2) == 0
 }
 
 fn Node.count(self) -> Int {
   match self {
     :absent => 0
-    :page(_) => 1
+    :shelf(shelf) => 1 + shelf.pages.count(page => page.is_used())
     :table(table) => 1 + table.children.sum(child => child.count())
   }
 }
+
+fn Digits.nodes(self) -> Int { Int(@first.is_used()) + @open.count() + @root.count() }
 
 test "the highest place takes one node on each level, and none for the gap" {
   var digits = Digits.new()
@@ -61,15 +63,17 @@ test "the highest place takes one node on each level, and none for the gap" {
   digits.set(Int.max_value(), Cell { digit: -2 })
   expect digits.get(0).digit == 1 and digits.get(Int.max_value()).digit == -2
 
-  // The two paths share the root, and one of the two pages is open, outside the tree.
-  expect digits.root.count() == 2 * max_height
+  // The first page, and the open region with its shelf and its page, are outside the tree.
+  expect digits.nodes() == 4
+  digits.set(page_size, Cell { digit: 1 })
+  expect digits.root.count() == max_height + 2 and digits.nodes() == max_height + 6
 }
 
 test "a write adds at most two nodes on each level" (places: List<NearEdge>) {
   var digits = Digits.new()
   for edge in places {
-    before = digits.root.count()
+    before = digits.nodes()
     digits.set(edge.place(), Cell { digit: 1 })
-    expect digits.root.count() - before <= 2 * (max_height + 1)
+    expect digits.nodes() - before <= 2 * (max_height + 1)
   }
 }

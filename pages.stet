@@ -1,0 +1,110 @@
+// Stores the digits and links of 4,096 neighboring places, in a byte each.
+
+import hint
+import masks
+
+pub const page_size = 4096
+
+// Digits are read a word at a time, which is as many places as a limb of a big integer has.
+pub const word_size = 64
+pub const words_per_page = page_size / word_size
+
+// A page grows by this many places at a time.
+const growth = 128
+
+pub type Place = Int where it >= 0
+pub type Digit = i8 where -2 <= it <= 2
+pub type Slot = Int where 0 <= it < page_size
+pub type Word = Int where 0 <= it < words_per_page
+
+// What's kept for one place. The link is a distance to a higher place (see counters.stet).
+pub data Cell { digit: Digit = 0, link: Place = 0 }
+
+// A cell in one byte, as 32 times its digit, plus its link or `long_link`.
+pub type Code = i8 where -64 <= it < 96
+
+// Links this long are rare. They're kept apart, and their codes have this number in their place.
+pub const long_link = 16
+
+pub inline fn digit_of(code: Code) -> Digit { code >> 5 }
+pub inline fn link_of(code: Code) -> Int { Int(code & 31) }
+
+pub type Page {
+  // The places past the end are blank.
+  codes: List<Code> = [],
+
+  // The sum of the digits' squares, which is 0 only if they all are. It's cheaper to keep up than a
+  // count, since a step changes it by `2 * digit * step + 1` whatever the digit is.
+  weight: i32 = 0,
+
+  long_links: Box<[Box<[Place; word_size]>?; words_per_page]>? = none,
+}
+
+pub fn Page.new() -> Page { Page {} }
+
+// Returns whether any digit isn't 0.
+pub inline fn Page.is_used(self) -> Bool { @weight != 0 }
+
+pub inline fn Page.get(self, slot: Slot) -> Cell {
+  code = @codes.get(slot) else return Cell {}
+  link = link_of(code)
+  Cell { digit: digit_of(code), link: if link < long_link { link } else { @long_link_at(slot) } }
+}
+
+pub inline fn Page.set(edit self, slot: Slot, cell: Cell) {
+  if slot >= @codes.size { @grow_past(slot) }
+  if cell.link >= long_link { @set_long_link(slot, cell.link) }
+  before = digit_of(@codes[slot])
+  @weight += cell.digit * cell.digit - before * before
+  @codes[slot] = cell.digit * 32 + i8(min(cell.link, long_link))
+}
+
+// Takes the lowest `count` words, drops those at the top that are all 0, and returns how many
+// remain.
+pub simd fn Page.used_words(self, count: Size) -> Size {
+  if @weight == 0 { return 0 }
+  for word in reverse 0..min(count, @codes.size / word_size) {
+    codes = @codes[word * word_size..(word + 1) * word_size]
+    var bits: u8 = 0
+    for k in 0..word_size { bits |= u8.wrap(codes[k]) }
+    if bits >= 32 { return word + 1 }
+  }
+
+  0
+}
+
+// Returns the number that one word's digits make by themselves.
+pub simd fn Page.word_value(self, word: Word) -> i128 {
+  codes = @codes.slice(word * word_size, (word + 1) * word_size) else return 0
+
+  // A digit's three bits are worth 1, 2 and -4.
+  ones = masks.bitmask_x64(k => (codes[k] & 32) != 0)
+  twos = masks.bitmask_x64(k => (codes[k] & 64) != 0)
+  signs = masks.bitmask_x64(k => codes[k] < 0)
+  i128(ones) + 2 * i128(twos) - 4 * i128(signs)
+}
+
+// The first block is only as large as it has to be, to keep small and sparse counters small. The
+// second has room for the whole page, so growing never copies more than one page.
+fn Page.grow_past(edit self, slot: Slot) {
+  hint.no_inline()
+
+  size = (slot + 1).round_up(growth)
+  @codes.reserve_exact(if @codes.is_empty() { size } else { page_size - @codes.size })
+  @codes.grow_to(size, 0)
+}
+
+fn Page.long_link_at(self, slot: Slot) -> Place {
+  words = @long_links else panic("a long link was stored")
+  links = words.value[slot / word_size] else panic("a long link was stored")
+  links.value[slot % word_size]
+}
+
+fn Page.set_long_link(edit self, slot: Slot, link: Place) {
+  if @long_links is none { @long_links = Box.of([none; words_per_page]) }
+  edit words = @long_links else never
+  edit word = words.value[slot / word_size]
+  if word is none { word = Box.of([0; word_size]) }
+  edit links = word else never
+  links.value[slot % word_size] = link
+}
