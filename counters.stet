@@ -17,11 +17,13 @@ pub module
 
 must only panic explicitly
 
-part proofs/runs, proofs/words
+part quick, proofs/runs, proofs/words
 
 import big
 import ./digits { Digits }
-import ./pages { Cell }
+import ./pages {
+  Cell, Code, Page, code_of, digit_of, headroom, link_of, page_size, short_link, weight_gain,
+}
 
 // The most digits that one update rewrites.
 pub const max_rewrites = 4
@@ -36,10 +38,23 @@ pub type Digit = pages.Digit
 pub data Rewrite { place: Place, before: Digit, after: Digit }
 
 // The record of what one update did. It's held inline, so it costs no allocation.
-pub type Update { slots: [Rewrite; max_rewrites], size: Size } where size <= max_rewrites
+pub type Update { writes: Writes }
+
+// There's a case for each size, so that an update has no unused slots to fill.
+type Writes = one([Rewrite; 1]) | two([Rewrite; 2]) | three([Rewrite; 3]) | four([Rewrite; 4])
+
+// A record that's still being written.
+type Draft { slots: [Rewrite; max_rewrites], size: Size } where size <= max_rewrites
 
 // Returns every write that the update made, in order. A place that it wrote twice is there twice.
-pub fn Update.rewrites(self) -> [Rewrite] { @slots[..@size] }
+pub inline fn Update.rewrites(self) -> [Rewrite] {
+  match @writes {
+    :one(writes) => writes[..]
+    :two(writes) => writes[..]
+    :three(writes) => writes[..]
+    :four(writes) => writes[..]
+  }
+}
 
 // For claims: whether every digit and link that the record doesn't list is as it was.
 pub spec fn Update.covers(self, before: Counter, after: Counter) -> Bool {
@@ -48,7 +63,9 @@ pub spec fn Update.covers(self, before: Counter, after: Counter) -> Bool {
   }
 }
 
-spec fn Update.lists(self, place: Int) -> Bool {
+spec fn Update.lists(self, place: Int) -> Bool { @rewrites().any(each => each.place == place) }
+
+spec fn Draft.lists(self, place: Int) -> Bool {
   any at in 0..@size { @slots[at].place == place }
 }
 
@@ -79,7 +96,7 @@ pub fn Counter.new() -> Counter {
 }
 
 // Adds 2^exponent.
-pub fn Counter.add_power(edit self, exponent: Size) -> ignorable Update {
+pub inline fn Counter.add_power(edit self, exponent: Size) -> ignorable Update {
   claim @sum() == (old self).sum() + (1 << exponent)
   claim result.covers(old self, self)
 
@@ -87,7 +104,7 @@ pub fn Counter.add_power(edit self, exponent: Size) -> ignorable Update {
 }
 
 // Subtracts 2^exponent. The value may go below 0.
-pub fn Counter.subtract_power(edit self, exponent: Size) -> ignorable Update {
+pub inline fn Counter.subtract_power(edit self, exponent: Size) -> ignorable Update {
   claim @sum() == (old self).sum() - (1 << exponent)
   claim result.covers(old self, self)
 
@@ -213,7 +230,8 @@ fn put_limb(edit limbs: List<u64>, at: Int, limb: u64) {
 // Adding and subtracting are mirror images, so the comments below speak only of adding.
 type Step = i8 where it == 1 or it == -1
 
-fn update(edit row: Digits, place: Size, step: Step) -> Update {
+// Makes any update, a cell at a time. Most take the faster way in quick.stet.
+fn update_anywhere(edit row: Digits, place: Size, step: Step) -> Update {
   proved require runs_are_in_order(row, 0)
   claim runs_are_in_order(row, 0)
   claim row.total() == (old row).total() + step * (1 << place)
@@ -221,7 +239,7 @@ fn update(edit row: Digits, place: Size, step: Step) -> Update {
     result.lists(other) or row.cell(other) == (old row).cell(other)
   }
 
-  var record = Update { slots: [Rewrite { place: 0, before: 0, after: 0 }; max_rewrites], size: 0 }
+  var record = Draft { slots: [Rewrite { place: 0, before: 0, after: 0 }; max_rewrites], size: 0 }
   proof order_holds_above(old row, row, place)
   before = row.get(place).digit
   match before * step {
@@ -248,11 +266,22 @@ fn update(edit row: Digits, place: Size, step: Step) -> Update {
   }
 
   proof order_extends_down(old row, row, 0, place)
-  record
+  record.finish()
+}
+
+fn Draft.finish(self) -> Update {
+  [a, b, c, d] = @slots
+  match @size {
+    1 => Update { writes: :one([a]) }
+    2 => Update { writes: :two([a, b]) }
+    3 => Update { writes: :three([a, b, c]) }
+    4 => Update { writes: :four([a, b, c, d]) }
+    else => panic("an update writes its own place")
+  }
 }
 
 // Repairs the 2 at the end of the run that starts just above this place, if there's such a run.
-fn repair_above(edit row: Digits, place: Place, step: Step, edit record: Update) {
+fn repair_above(edit row: Digits, place: Place, step: Step, edit record: Draft) {
   proved require runs_are_in_order(row, place + 1) and record.size <= max_rewrites - 2
   claim runs_are_in_order(row, place + 1) and not starts_run(row, place + 1, step)
   claim same_below(old row, row, place + 1)
@@ -269,7 +298,7 @@ fn repair_above(edit row: Digits, place: Place, step: Step, edit record: Update)
 }
 
 // Clears a digit, and adds one to the next.
-fn carry(edit row: Digits, place: Place, before: Digit, step: Step, edit record: Update) {
+fn carry(edit row: Digits, place: Place, before: Digit, step: Step, edit record: Draft) {
   proved require runs_are_in_order(row, place + 1) and not starts_run(row, place + 1, step)
   proved require record.size <= max_rewrites - 2
   claim runs_are_in_order(row, place + 1) and row.cell(place).digit == 0
@@ -282,7 +311,7 @@ fn carry(edit row: Digits, place: Place, before: Digit, step: Step, edit record:
 }
 
 // Adds one to a digit that has room for it. A new 1 joins any run above it, and so shares its end.
-fn bump(edit row: Digits, place: Place, step: Step, edit record: Update) {
+fn bump(edit row: Digits, place: Place, step: Step, edit record: Draft) {
   proved require runs_are_in_order(row, place) and not starts_run(row, place, step)
   proved require record.size < max_rewrites
   claim runs_are_in_order(row, place)
@@ -295,8 +324,8 @@ fn bump(edit row: Digits, place: Place, step: Step, edit record: Update) {
   write(edit row, Rewrite { place, before, after: before + step }, link, edit record)
 }
 
-// This is the only code that changes a digit or a link, so the record can't miss one.
-fn write(edit row: Digits, rewrite: Rewrite, link: Place, edit record: Update) {
+// Every write of `update_anywhere` comes through here, so the record can't miss one.
+fn write(edit row: Digits, rewrite: Rewrite, link: Place, edit record: Draft) {
   proved require record.size < max_rewrites
   claim row.cell(rewrite.place) == Cell { digit: rewrite.after, link }
   claim every other: Place {

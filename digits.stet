@@ -6,6 +6,7 @@
 
 part proofs/worth
 
+import hint
 import ./pages { Cell, Page, Place, page_size, word_size, words_per_page }
 
 // A shelf has 64 pages, and a table has 64 children. A region is the pages under a table of
@@ -77,6 +78,29 @@ pub fn Digits.set(edit self, place: Place, cell: Cell) {
     is_used = shelf.used != 0
     region.used = with_bit(region.used, number / 64 % 64, is_used)
   }
+}
+
+// Returns the page that has this place, if it's quick to reach and writing to it needs no change
+// above it. If the caller leaves any page but the first blank, it has to call `mark_blank`.
+pub fn Digits.ready_page(self, place: Size) -> edit Page? {
+  if place < page_size { return @first }
+  number = place / page_size
+  if number / pages_per_region != @open_number { return none }
+  :table(region) = edit @open else return none
+  :shelf(shelf) = edit region.children[number / 64 % 64] else return none
+  if shelf.pages[number % 64].is_used() { shelf.pages[number % 64] } else { none }
+}
+
+// Notes that a page from `ready_page` has no digits left.
+pub fn Digits.mark_blank(edit self, place: Size) {
+  hint.no_inline()
+
+  number = place / page_size
+  edit region = @open.as_table()
+  edit shelf = region.children[number / 64 % 64].as_shelf()
+  shelf.used = with_bit(shelf.used, number % 64, false)
+  is_used = shelf.used != 0
+  region.used = with_bit(region.used, number / 64 % 64, is_used)
 }
 
 // Returns one more than the highest place whose digit isn't 0, or 0 if there's no such place.

@@ -12,6 +12,10 @@ pub const words_per_page = page_size / word_size
 // A page grows by this many places at a time.
 const growth = 128
 
+// With short links, an update needs no more places than this, counting from its own. A page keeps
+// that many above each place that's set, so that the next update there finds them.
+pub const headroom = 20
+
 pub type Place = Int where it >= 0
 pub type Digit = i8 where -2 <= it <= 2
 pub type Slot = Int where 0 <= it < page_size
@@ -24,18 +28,29 @@ pub data Cell { digit: Digit = 0, link: Place = 0 }
 pub type Code = i8 where -64 <= it < 96
 
 // Links this long are rare. They're kept apart, and their codes have this number in their place.
-pub const long_link = 16
+pub const long_link = 31
 
 pub inline fn digit_of(code: Code) -> Digit { code >> 5 }
 pub inline fn link_of(code: Code) -> Int { Int(code & 31) }
+pub inline fn code_of(digit: Digit, link: Int = 0) -> Code { i8(32 * Int(digit) + link) }
+
+// Returns the link, if it's less than 16.
+pub inline fn short_link(code: Code) -> Int? {
+  if (code & 16) == 0 { Int(code & 15) } else { none }
+}
+
+// Returns how much a write adds to its page's weight.
+pub inline fn weight_gain(before: Digit, change: i8) -> Int {
+  Int(change) * (2 * Int(before) + Int(change))
+}
 
 pub type Page {
   // The places past the end are blank.
-  codes: List<Code> = [],
+  pub codes: List<Code> = [],
 
   // The sum of the digits' squares, which is 0 only if they all are. It's cheaper to keep up than a
   // count, since a step changes it by `2 * digit * step + 1` whatever the digit is.
-  weight: i32 = 0,
+  pub weight: Int = 0,
 
   long_links: Box<[Box<[Place; word_size]>?; words_per_page]>? = none,
 }
@@ -52,11 +67,12 @@ pub inline fn Page.get(self, slot: Slot) -> Cell {
 }
 
 pub inline fn Page.set(edit self, slot: Slot, cell: Cell) {
-  if slot >= @codes.size { @grow_past(slot) }
+  needed = min(slot + headroom, page_size)
+  if needed > @codes.size { @grow_to(needed) }
   if cell.link >= long_link { @set_long_link(slot, cell.link) }
   before = digit_of(@codes[slot])
-  @weight += cell.digit * cell.digit - before * before
-  @codes[slot] = cell.digit * 32 + i8(min(cell.link, long_link))
+  @weight += weight_gain(before, cell.digit - before)
+  @codes[slot] = code_of(cell.digit, min(cell.link, long_link))
 }
 
 // Takes the lowest `count` words, drops those at the top that are all 0, and returns how many
@@ -86,10 +102,12 @@ pub simd fn Page.word_value(self, word: Word) -> i128 {
 
 // The first block is only as large as it has to be, to keep small and sparse counters small. The
 // second has room for the whole page, so growing never copies more than one page.
-fn Page.grow_past(edit self, slot: Slot) {
+fn Page.grow_to(edit self, needed: Size) {
+  require @codes.size < needed <= page_size
+
   hint.no_inline()
 
-  size = (slot + 1).round_up(growth)
+  size = needed.round_up(growth)
   @codes.reserve_exact(if @codes.is_empty() { size } else { page_size - @codes.size })
   @codes.grow_to(size, 0)
 }

@@ -30,7 +30,7 @@ spec fn same_below(before: Digits, after: Digits, limit: Int) -> Bool {
 }
 
 // A step of an update keeps what was recorded, and adds every place that it changes.
-spec fn records(earlier: Update, later: Update, before: Digits, after: Digits) -> Bool {
+spec fn records(earlier: Draft, later: Draft, before: Digits, after: Digits) -> Bool {
   every place: Place {
     later.lists(place) or (not earlier.lists(place) and after.cell(place) == before.cell(place))
   }
