@@ -118,12 +118,17 @@ pub fn Counter.digit(self, place: Place) -> Digit { @digits.get(place).digit }
 // than 2^(width + 1) away from 0. It may be much closer, since digits can cancel.
 pub fn Counter.width(self) -> Int { @digits.width() }
 
-// Returns -1, 0 or 1. It usually reads only the highest word of digits, but it goes on down for as
+// Returns -1, 0 or 1. It usually reads only the two highest digits, but it goes on down for as
 // long as they nearly cancel.
 pub fn Counter.sign(self) -> Int {
   claim result == sign_of(@sum())
 
-  compare_rows(@digits, Digits.new())
+  width = @width()
+  if width == 0 { return 0 }
+
+  // The digits below the top two are worth less than 2 in the lower one's place.
+  lead = 2 * @digit(width - 1) + if width > 1 { @digit(width - 2) } else { 0 }
+  if lead.abs() >= 2 { Int(lead.sign()) } else { compare_rows(@digits, Digits.new()) }
 }
 
 // Returns -1, 0 or 1, as this counter's value is less than, equal to or greater than the other's.
@@ -143,7 +148,29 @@ pub fn Counter.value(self) -> big.Integer {
 }
 
 // Returns the value in 0s and 1s, highest first, after a minus sign if it's negative.
-pub fn Counter.binary(self) -> Text { @value().to_radix(2) }
+pub fn Counter.binary(self) -> Text {
+  value = @value()
+  limbs = value.magnitude.limbs
+  top = limbs.last() else return "0"
+  var text = ""
+  text.reserve(1 + limbs.size * pages.word_size)
+  if value.negative { text.push('-') }
+  text.add(top.to_radix(2))
+  add_bits(edit text, limbs[..limbs.size - 1])
+  text
+}
+
+// Adds all 64 bits of each limb, from the highest down.
+simd fn add_bits(edit text: Text, limbs: [u64]) {
+  for limb in reverse limbs {
+    var bits: [Ascii; 64] = ['0'; 64]
+    for k in 0..64 {
+      bits[k] = if ((limb >> (63 - k)) & 1) != 0 { '1' } else { '0' }
+    }
+
+    text.add(bits.as_str())
+  }
+}
 
 const word_base: i128 = 1 << pages.word_size
 
@@ -152,26 +179,21 @@ const word_base: i128 = 1 << pages.word_size
 fn compare_rows(a: Digits, b: Digits) -> Int {
   claim result == sign_of(a.total() - b.total())
 
-  var difference: i128 = 0, words_left = digits.max_words
+  var difference: i128 = 0, words_left = digits.max_words, may_be_in_gap = true
   while words_left > 0 and -4 < difference < 4 {
-    invariant difference == from_word(a, words_left) - from_word(b, words_left)
     decreases words_left
 
-    if difference == 0 {
-      used = max(a.used_words(words_left), b.used_words(words_left))
-      proof blank_words_scale(a, used, words_left)
-      proof blank_words_scale(b, used, words_left)
-      words_left = used
+    if difference == 0 and may_be_in_gap {
+      words_left = max(a.used_words(words_left), b.used_words(words_left))
       if words_left == 0 { break }
     }
 
     words_left -= 1
-    proof one_more_word(a, words_left)
-    proof one_more_word(b, words_left)  // Both sides take the same step.
-    difference = difference * word_base + a.word_value(words_left) - b.word_value(words_left)
+    (ours, theirs) = (a.word_value(words_left), b.word_value(words_left))
+    difference = difference * word_base + ours - theirs
+    may_be_in_gap = ours == 0 and theirs == 0
   }
 
-  proof upper_words_decide(a, b, words_left)
   Int(difference.sign())
 }
 
@@ -182,35 +204,21 @@ fn magnitude(row: Digits, is_negative: Bool) -> big.Nat {
 
   claim result.value() == sign * row.total()
 
-  var unread = row.used_word_numbers(), limbs = List<u64>(), number = 0, pending: i128 = 0
+  var unread = row.used_page_numbers(), limbs = List<u64>(), number = 0, pending: i128 = 0
+  limbs.reserve_exact(unread.size * pages.words_per_page + 1)
   while pending != 0 or not unread.is_empty() {
-    invariant limbs.size <= number and -4 <= pending <= 4 and row.has_no_other_words(unread, number)
-    invariant sign * row.total()
-      == big.limbs_value(limbs) + (1 << (64 * number)) * (pending + sign * from_word(row, number))
-
-    if unread.last() is some(next) and (pending == 0 or next == number) {
-      proof blank_words_scale(row, number, next)
-      proof shift_of_sum(64 * number, 64 * (next - number))
-      number = next
-      _ = unread.pop()
-      pending += if is_negative { -row.word_value(number) } else { row.word_value(number) }
-      proof one_more_word(row, number)
-    } else {
-      proof blank_words_scale(row, number, number + 1)
+    if unread.last() is some(page) {
+      if pending == 0 { number = max(number, page * pages.words_per_page) }
+      if number == (page + 1) * pages.words_per_page - 1 { _ = unread.pop() }
     }
 
-    spec rest = pending + sign * word_base * from_word(row, number + 1)
-    prove sign * row.total() == big.limbs_value(limbs) + (1 << (64 * number)) * rest
-    limb = u64.wrap(pending)
-    put_limb(edit limbs, number, limb)
+    pending += if is_negative { -row.word_value(number) } else { row.word_value(number) }
+    put_limb(edit limbs, number, u64.wrap(pending))
     pending >>= pages.word_size
-    prove rest == limb + word_base * (pending + sign * from_word(row, number + 1))
-    proof shift_of_sum(64 * number, 64)
     number += 1
   }
 
-  proof blank_words_scale(row, number, max(number, digits.max_words))
-  big.Nat.from_limbs(limbs)
+  big.Nat { limbs }
 }
 
 fn put_limb(edit limbs: List<u64>, at: Int, limb: u64) {

@@ -186,6 +186,7 @@ fn expect_same_as_plain(changes: [Change]) {
   expect model.digits().all(((place, digit)) => counter.digit(place) == digit)
   top = model.digits().filter(((_, digit)) => digit != 0).max()
   expect counter.width() == (top?.0 else -1) + 1
+  expect counter.sign() == model.sign()
 }
 
 test "generated updates make the same writes as the plain version" (seed: u32) {
@@ -201,4 +202,35 @@ test "a small deadline experiment makes the same writes as the plain version" {
       + List.filled_by(100, turn => change_of(0, turn % 2 == 0))
       + List.filled_by(20_000, _ => change_of(rng.below(width), rng.below(4) > 0))
   )
+}
+
+test "a page that an update leaves blank no longer counts toward the width" {
+  low = each(4096, 5000, 1 << 18, 1 << 24, 1 << 40)
+  expect counter_of([:add(7), :add(low), :subtract(low)]).width() == 8
+
+  // The last update's carry cancels the -1 above it.
+  var counter = counter_of([:add(7), :subtract(low + 1), :add(low), :add(low)])
+  expect counter.width() == 8 and counter.binary() == "10000000"
+  counter.subtract_power(low)
+  expect counter.width() == low + 1 and counter.sign() == -1
+}
+
+test "the binary value is the sum's when updates are pages apart" (updates: List<(u16, Bool)>) {
+  changes = updates.map(((n, is_add)) => change_of(n / 4, is_add))
+  expect counter_of(changes).binary() == plain_sum(changes).to_radix(2)
+}
+
+test "a borrow runs across blank pages, and across the edge of a shelf" {
+  top = each(4095, 4096, 3 * 4096 + 1, 1 << 18)
+  counter = counter_of([:add(top), :subtract(1)])
+  expect counter.binary() == "1".repeat(top - 1) + "0"
+  expect counter.compare(counter_of([:add(top), :subtract(0)])) == -1
+}
+
+test "the same updates near edges in another order give an equal counter" (seed: u32) {
+  changes = changes_near_edges(seed, 10)
+  var second = counter_of(changes.reversed())
+  expect counter_of(changes) == second
+  second.subtract_power(0)
+  expect counter_of(changes).compare(second) == 1
 }

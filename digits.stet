@@ -14,14 +14,15 @@ import ./pages { Cell, Page, Place, page_size, word_size, words_per_page }
 const bits_per_level = 6
 const pages_per_region = 64 * 64
 
-// It takes this many words to hold every place that an Int can number, and this many levels of
-// tables to reach them.
+// It takes this many words or pages to hold every place that an Int can number, and this many
+// levels of tables to reach them.
 pub const max_words = 1 << 57
+const max_pages = max_words / words_per_page
 const max_height = 8
 
 type Slot = Int where 0 <= it < 64
 type Height = Int where 0 <= it <= max_height
-type PageNumber = Int where 0 <= it < max_words / words_per_page
+type PageNumber = Int where 0 <= it < max_pages
 
 type Shelf {
   pages: [Page; 64] = [Page.new(); 64],
@@ -105,16 +106,11 @@ pub fn Digits.mark_blank(edit self, place: Size) {
 
 // Returns one more than the highest place whose digit isn't 0, or 0 if there's no such place.
 pub fn Digits.width(self) -> Int {
-  number = @used_words(max_words) - 1
+  number = @used_pages(max_pages) - 1
   if number < 0 { return 0 }
-  for at in reverse 0..word_size {
-    place = number * word_size + at
-    if @get(place).digit != 0 {
-      return place.checked_add(1) else panic("the highest place is blank")
-    }
-  }
-
-  panic("a used word has a digit")
+  page = @page(number) else panic("a used page is there")
+  (number * page_size).checked_add(page.width(words_per_page))
+    else panic("the highest place is blank")
 }
 
 // Takes the lowest `count` words, drops those at the top that are all 0, and returns how many
@@ -127,20 +123,20 @@ pub fn Digits.used_words(self, count: Place) -> Place {
   while left > 0 {
     number = (left - 1) / words_per_page
     start = number * words_per_page
-    found = if @page(number) is some(page) { page.used_words(left - start) } else { 0 }
-    if found > 0 { return start + found }
+    found = if @page(number) is some(page) { page.width(left - start) } else { 0 }
+    if found > 0 { return start + found.ceil_div(word_size) }
     left = @used_pages(number) * words_per_page
   }
 
   0
 }
 
-// Returns the numbers of the words that have a digit other than 0, highest first.
-pub fn Digits.used_word_numbers(self) -> List<Place> {
-  var numbers = List<Place>(), count = @used_words(max_words)
+// Returns the numbers of the pages that have a digit other than 0, highest first.
+pub fn Digits.used_page_numbers(self) -> List<Size> {
+  var numbers = List<Size>(), count = @used_pages(max_pages)
   while count > 0 {
     numbers.push(count - 1)
-    count = @used_words(count - 1)
+    count = @used_pages(count - 1)
   }
 
   numbers
@@ -148,8 +144,7 @@ pub fn Digits.used_word_numbers(self) -> List<Place> {
 
 // Returns the number that one word's digits make by themselves.
 pub fn Digits.word_value(self, number: Place) -> i128 {
-  require number < max_words
-
+  if number >= max_words { return 0 }
   page = @page(number / words_per_page) else return 0
   page.word_value(number % words_per_page)
 }
@@ -186,7 +181,7 @@ fn Digits.closed_page(self, number: PageNumber) -> read Page? {
 }
 
 // Does for pages what `used_words` does for words.
-fn Digits.used_pages(self, count: PageNumber) -> Place {
+fn Digits.used_pages(self, count: Size) -> Size {
   start = @open_number * pages_per_region
   in_open = @open.used_pages(1, (count - start).clamp(0, pages_per_region))
   in_tree = @root.used_pages(@height, min(count, pages_under(@height)))

@@ -75,15 +75,14 @@ pub inline fn Page.set(edit self, slot: Slot, cell: Cell) {
   @codes[slot] = code_of(cell.digit, min(cell.link, long_link))
 }
 
-// Takes the lowest `count` words, drops those at the top that are all 0, and returns how many
-// remain.
-pub simd fn Page.used_words(self, count: Size) -> Size {
-  if @weight == 0 { return 0 }
+// Looks at the lowest `count` words. Returns one more than the highest slot there whose digit isn't
+// 0, or 0 if there's no such slot.
+pub simd fn Page.width(self, count: Size) -> Size {
+  if not @is_used() { return 0 }
   for word in reverse 0..min(count, @codes.size / word_size) {
     codes = @codes[word * word_size..(word + 1) * word_size]
-    var bits: u8 = 0
-    for k in 0..word_size { bits |= u8.wrap(codes[k]) }
-    if bits >= 32 { return word + 1 }
+    used = masks.bitmask_x64(k => u8.wrap(codes[k]) >= 32)
+    if used != 0 { return word * word_size + used.bit_width() }
   }
 
   0

@@ -1,5 +1,6 @@
 // The plain version of a counter, which keeps each digit and link in a Map. The real one has to
 // make the very same writes, since a caller can see them.
+import big
 import ./counters { Digit, Rewrite }
 import ./helpers { Change }
 
@@ -20,6 +21,18 @@ pub fn PlainCounter.apply(edit self, change: Change) -> List<Rewrite> {
 // Returns each place that has ever been written, and its digit.
 pub fn PlainCounter.digits(self) -> List<(Int, Digit)> {
   @cells.map((place, cell) => (place, cell.digit))
+}
+
+// Adds up the digits from the top. Once their sum so far isn't 0, a gap of two places settles the
+// sign.
+pub fn PlainCounter.sign(self) -> Int {
+  var sum = big.Integer.from_int(0), last = Int.max_value()
+  for (place, digit) in reverse @digits().sorted() {
+    sum = sum.shl(min(last - place, 3)).add_int(digit)
+    last = place
+  }
+
+  sum.sign()
 }
 
 fn PlainCounter.update(edit self, place: Int, step: i8) {
