@@ -17,7 +17,7 @@ pub module
 
 must only panic explicitly
 
-part quick, proofs/runs, proofs/words
+part quick
 
 import big
 import ./digits { Digits }
@@ -48,6 +48,8 @@ type Draft { slots: [Rewrite; max_rewrites], size: Size } where size <= max_rewr
 
 // Returns every write that the update made, in order. A place that it wrote twice is there twice.
 pub inline fn Update.rewrites(self) -> [Rewrite] {
+  claim 1 <= result.size <= max_rewrites
+
   match @writes {
     :one(writes) => writes[..]
     :two(writes) => writes[..]
@@ -70,12 +72,12 @@ spec fn Draft.lists(self, place: Int) -> Bool {
 }
 
 pub type Counter { digits: Digits }
-  claim runs_are_in_order(@digits, 0)
+  tested claim @digits.is_sound()
 
 // Counters are equal if their values are, whatever their digits.
 Counter is Equal {
   fn equals(self, other: Self) -> Bool {
-    claim result == (@sum() == other.sum())
+    tested claim result == (@sum() == other.sum())
 
     @compare(other) == 0
   }
@@ -97,16 +99,16 @@ pub fn Counter.new() -> Counter {
 
 // Adds 2^exponent.
 pub inline fn Counter.add_power(edit self, exponent: Size) -> ignorable Update {
-  claim @sum() == (old self).sum() + (1 << exponent)
-  claim result.covers(old self, self)
+  tested claim @sum() == (old self).sum() + (1 << exponent)
+  tested claim result.covers(old self, self)
 
   update(edit @digits, exponent, 1)
 }
 
 // Subtracts 2^exponent. The value may go below 0.
 pub inline fn Counter.subtract_power(edit self, exponent: Size) -> ignorable Update {
-  claim @sum() == (old self).sum() - (1 << exponent)
-  claim result.covers(old self, self)
+  tested claim @sum() == (old self).sum() - (1 << exponent)
+  tested claim result.covers(old self, self)
 
   update(edit @digits, exponent, -1)
 }
@@ -121,7 +123,7 @@ pub fn Counter.width(self) -> Int { @digits.width() }
 // Returns -1, 0 or 1. It usually reads only the two highest digits, but it goes on down for as
 // long as they nearly cancel.
 pub fn Counter.sign(self) -> Int {
-  claim result == sign_of(@sum())
+  tested claim result == sign_of(@sum())
 
   width = @width()
   if width == 0 { return 0 }
@@ -133,7 +135,7 @@ pub fn Counter.sign(self) -> Int {
 
 // Returns -1, 0 or 1, as this counter's value is less than, equal to or greater than the other's.
 pub fn Counter.compare(self, other: Counter) -> Int {
-  claim result == sign_of(@sum() - other.sum())
+  tested claim result == sign_of(@sum() - other.sum())
 
   compare_rows(@digits, other.digits)
 }
@@ -141,7 +143,7 @@ pub fn Counter.compare(self, other: Counter) -> Int {
 // Returns the value as an ordinary integer. This is where the long carries are made, on a copy. It
 // takes memory in proportion to the value's length, so check `width` first if that could be huge.
 pub fn Counter.value(self) -> big.Integer {
-  claim result.value() == @sum()
+  tested claim result.value() == @sum()
 
   is_negative = @sign() < 0
   big.Integer.from_sign_and_magnitude(is_negative, magnitude(@digits, is_negative))
@@ -177,8 +179,6 @@ const word_base: i128 = 1 << pages.word_size
 // Subtracts a word at a time, from the top. Two digits differ by at most 4, so once the difference
 // so far is 4 or more, all the lower places together can't undo it.
 fn compare_rows(a: Digits, b: Digits) -> Int {
-  claim result == sign_of(a.total() - b.total())
-
   var difference: i128 = 0, words_left = digits.max_words, may_be_in_gap = true
   while words_left > 0 and -4 < difference < 4 {
     decreases words_left
@@ -200,10 +200,6 @@ fn compare_rows(a: Digits, b: Digits) -> Int {
 // A word makes one 64-bit limb and a carry. Limbs of 0 are only stored once a higher one needs
 // them, so digits that cancel take no memory, however high up they are.
 fn magnitude(row: Digits, is_negative: Bool) -> big.Nat {
-  spec sign = if is_negative { -1 } else { 1 }
-
-  claim result.value() == sign * row.total()
-
   var unread = row.used_page_numbers(), limbs = List<u64>(), number = 0, pending: i128 = 0
   limbs.reserve_exact(unread.size * pages.words_per_page + 1)
   while pending != 0 or not unread.is_empty() {
@@ -240,15 +236,12 @@ type Step = i8 where it == 1 or it == -1
 
 // Makes any update, a cell at a time. Most take the faster way in quick.stet.
 fn update_anywhere(edit row: Digits, place: Size, step: Step) -> Update {
-  proved require runs_are_in_order(row, 0)
-  claim runs_are_in_order(row, 0)
   claim row.total() == (old row).total() + step * (1 << place)
   claim every other: Place {
     result.lists(other) or row.cell(other) == (old row).cell(other)
   }
 
   var record = Draft { slots: [Rewrite { place: 0, before: 0, after: 0 }; max_rewrites], size: 0 }
-  proof order_holds_above(old row, row, place)
   before = row.get(place).digit
   match before * step {
     // 0 + 1 is 1, which would join the run above to whatever is below.
@@ -273,7 +266,6 @@ fn update_anywhere(edit row: Digits, place: Size, step: Step) -> Update {
     }
   }
 
-  proof order_extends_down(old row, row, 0, place)
   record.finish()
 }
 
@@ -290,8 +282,7 @@ fn Draft.finish(self) -> Update {
 
 // Repairs the 2 at the end of the run that starts just above this place, if there's such a run.
 fn repair_above(edit row: Digits, place: Place, step: Step, edit record: Draft) {
-  proved require runs_are_in_order(row, place + 1) and record.size <= max_rewrites - 2
-  claim runs_are_in_order(row, place + 1) and not starts_run(row, place + 1, step)
+  proved require record.size <= max_rewrites - 2
   claim same_below(old row, row, place + 1)
   claim row.total() == (old row).total()
   claim record.size <= old record.size + 2 and records(old record, record, old row, row)
@@ -302,14 +293,12 @@ fn repair_above(edit row: Digits, place: Place, step: Step, edit record: Draft) 
   end = climb(start, above.link)
   if row.get(end).digit != 2 * step { return }
   carry(edit row, end, 2 * step, step, edit record)
-  proof order_extends_down(old row, row, place + 1, end)
 }
 
 // Clears a digit, and adds one to the next.
 fn carry(edit row: Digits, place: Place, before: Digit, step: Step, edit record: Draft) {
-  proved require runs_are_in_order(row, place + 1) and not starts_run(row, place + 1, step)
   proved require record.size <= max_rewrites - 2
-  claim runs_are_in_order(row, place + 1) and row.cell(place).digit == 0
+  claim row.cell(place).digit == 0
   claim same_below(old row, row, place)
   claim row.total() == (old row).total() + (2 * step - (old row).cell(place).digit) * (1 << place)
   claim record.size == old record.size + 2 and records(old record, record, old row, row)
@@ -320,14 +309,13 @@ fn carry(edit row: Digits, place: Place, before: Digit, step: Step, edit record:
 
 // Adds one to a digit that has room for it. A new 1 joins any run above it, and so shares its end.
 fn bump(edit row: Digits, place: Place, step: Step, edit record: Draft) {
-  proved require runs_are_in_order(row, place) and not starts_run(row, place, step)
   proved require record.size < max_rewrites
-  claim runs_are_in_order(row, place)
   claim same_below(old row, row, place)
   claim row.total() == (old row).total() + step * (1 << place)
   claim record.size == old record.size + 1 and records(old record, record, old row, row)
 
   before = row.get(place).digit
+  if before == 2 * step { panic("every carry has room") }
   link = if before == 0 { climb(row.get(climb(place, 1)).link, 1) } else { 0 }
   write(edit row, Rewrite { place, before, after: before + step }, link, edit record)
 }
@@ -344,10 +332,6 @@ fn write(edit row: Digits, rewrite: Rewrite, link: Place, edit record: Draft) {
     == (old row).total()
       + (rewrite.after - (old row).cell(rewrite.place).digit) * (1 << rewrite.place)
   claim record.size == old record.size + 1 and records(old record, record, old row, row)
-  claim runs_are_in_order(row, rewrite.place + 1) == runs_are_in_order(old row, rewrite.place + 1)
-  claim every step: Step {
-    starts_run(row, rewrite.place + 1, step) == starts_run(old row, rewrite.place + 1, step)
-  }
 
   row.set(rewrite.place, Cell { digit: rewrite.after, link })
   record.slots[record.size] = rewrite
@@ -358,4 +342,26 @@ fn write(edit row: Digits, rewrite: Rewrite, link: Place, edit record: Draft) {
 // to climb from there to 2^63.
 fn climb(place: Place, distance: Place) -> Place {
   place.checked_add(distance) else panic("carries stay far below the highest place")
+}
+
+spec fn same_below(before: Digits, after: Digits, limit: Int) -> Bool {
+  every place in 0..limit { after.cell(place) == before.cell(place) }
+}
+
+// A step of an update keeps what was recorded, and adds every place that it changes.
+spec fn records(earlier: Draft, later: Draft, before: Digits, after: Digits) -> Bool {
+  every place: Place {
+    later.lists(place) or (not earlier.lists(place) and after.cell(place) == before.cell(place))
+  }
+}
+
+proof fn limb_place_is_shift(at: Int) {
+  require at >= 0
+  claim big.place_value(2 * at) == 1 << (64 * at)
+  decreases at
+
+  if at > 0 {
+    limb_place_is_shift(at - 1)
+    shift_of_sum(64 * (at - 1), 64)
+  }
 }

@@ -187,6 +187,8 @@ fn expect_same_as_plain(changes: [Change]) {
   top = model.digits().filter(((_, digit)) => digit != 0).max()
   expect counter.width() == (top?.0 else -1) + 1
   expect counter.sign() == model.sign()
+  used = Set.of(model.digits().filter(((_, digit)) => digit != 0).map(each => each.0 / page_size))
+  expect counter.digits.used_page_numbers() == used.keys().sorted().reversed()
 }
 
 test "generated updates make the same writes as the plain version" (seed: u32) {

@@ -6,7 +6,6 @@
 
 part proofs/worth
 
-import hint
 import ./pages { Cell, Page, Place, page_size, word_size, words_per_page }
 
 // A shelf has 64 pages, and a table has 64 children. A region is the pages under a table of
@@ -41,44 +40,38 @@ type Node = absent | shelf(Box<Shelf>) | table(Box<Table>)
 // where they're reached without a walk: the first page, which is all that a small counter needs,
 // and the region that was last written to, which is said to be open.
 pub type Digits { first: Page, open: Node, open_number: Size, root: Node, height: Height }
+  claim @height > 0 and @open_number * pages_per_region < pages_under(@height)
 
 pub fn Digits.new() -> Digits {
-  tested claim every place: Place { result.cell(place) == Cell {} }
+  claim every place: Place { result.cell(place) == Cell {} }
   claim result.total() == 0
 
   Digits { first: Page.new(), open: :absent, open_number: 0, root: :absent, height: 1 }
 }
 
 pub fn Digits.get(self, place: Place) -> Cell {
-  tested claim result == @cell(place)
+  claim result == @cell(place)
 
   page = @page(place / page_size) else return Cell {}
   page.get(place % page_size)
 }
 
 pub fn Digits.set(edit self, place: Place, cell: Cell) {
-  tested claim @cell(place) == cell
-  tested claim every other: Place { other == place or @cell(other) == (old self).cell(other) }
-  tested claim @total()
-    == (old self).total() + (cell.digit - (old self).cell(place).digit) * (1 << place)
+  claim @cell(place) == cell
+  claim every other: Place { other == place or @cell(other) == (old self).cell(other) }
+  claim @total() == (old self).total() + (cell.digit - (old self).cell(place).digit) * (1 << place)
 
   number = place / page_size
   if number == 0 {
     @first.set(place, cell)
-    return
+  } else {
+    if number / pages_per_region != @open_number { @turn_to(number / pages_per_region) }
+    @open.set(number % pages_per_region, place % page_size, cell)
   }
 
-  if number / pages_per_region != @open_number { @turn_to(number / pages_per_region) }
-  edit region = @open.as_table()
-  edit shelf = region.children[number / 64 % 64].as_shelf()
-  edit page = shelf.pages[number % 64]
-  was_used = page.is_used()
-  page.set(place % page_size, cell)
-  if page.is_used() != was_used {
-    shelf.used = with_bit(shelf.used, number % 64, not was_used)
-    is_used = shelf.used != 0
-    region.used = with_bit(region.used, number / 64 % 64, is_used)
-  }
+  proof total_is_every_place(old self)
+  proof total_is_every_place(self)
+  proof one_digit_changed(old self, self, place, 0, max_words * word_size)
 }
 
 // Returns the page that has this place, if it's quick to reach and writing to it needs no change
@@ -94,8 +87,6 @@ pub fn Digits.ready_page(self, place: Size) -> edit Page? {
 
 // Notes that a page from `ready_page` has no digits left.
 pub fn Digits.mark_blank(edit self, place: Size) {
-  hint.no_inline()
-
   number = place / page_size
   edit region = @open.as_table()
   edit shelf = region.children[number / 64 % 64].as_shelf()
@@ -117,10 +108,13 @@ pub fn Digits.width(self) -> Int {
 // remain.
 pub fn Digits.used_words(self, count: Place) -> Place {
   require count <= max_words
+  claim result <= count
 
   // Only the page that `count` ends in can be searched in vain, so this goes around at most twice.
   var left = count
   while left > 0 {
+    decreases left
+
     number = (left - 1) / words_per_page
     start = number * words_per_page
     found = if @page(number) is some(page) { page.width(left - start) } else { 0 }
@@ -135,6 +129,8 @@ pub fn Digits.used_words(self, count: Place) -> Place {
 pub fn Digits.used_page_numbers(self) -> List<Size> {
   var numbers = List<Size>(), count = @used_pages(max_pages)
   while count > 0 {
+    decreases count
+
     numbers.push(count - 1)
     count = @used_pages(count - 1)
   }
@@ -144,6 +140,8 @@ pub fn Digits.used_page_numbers(self) -> List<Size> {
 
 // Returns the number that one word's digits make by themselves.
 pub fn Digits.word_value(self, number: Place) -> i128 {
+  claim -(1 << 66) < result < 1 << 66
+
   if number >= max_words { return 0 }
   page = @page(number / words_per_page) else return 0
   page.word_value(number % words_per_page)
@@ -154,12 +152,16 @@ fn pages_under(height: Height) -> Int { 64 << (bits_per_level * height) }
 // Returns which child of a table has a page, and the page's number within that child.
 inline fn locate(height: Height, number: Place) -> (Slot, Place) {
   require height > 0, number < pages_under(height)
+  claim result.0 == number / pages_under(height - 1)
+  claim result.1 == number % pages_under(height - 1)
 
   shift = bits_per_level * height
   (number >> shift, number & ((1 << shift) - 1))
 }
 
 inline fn Digits.page(self, number: PageNumber) -> read Page? {
+  claim identical(if result is some(page) { page } else { Page.new() }, @contents(number))
+
   if number == 0 { return @first }
   if number / pages_per_region != @open_number { return @closed_page(number) }
   :table(region) = @open else return none
@@ -168,9 +170,17 @@ inline fn Digits.page(self, number: PageNumber) -> read Page? {
 }
 
 fn Digits.closed_page(self, number: PageNumber) -> read Page? {
+  claim identical(
+    if result is some(page) { page } else { Page.new() },
+    @root.contents(@height, number),
+  )
+
   if number >= pages_under(@height) { return none }
   var node: read Node = @root, height = @height, within = number
   while height > 0 {
+    invariant 0 <= within < pages_under(height)
+    invariant identical(node.contents(height, within), @root.contents(@height, number))
+
     :table(table) = node else return none
     (slot, rest) = locate(height, within)
     (node, height, within) = (table.children[slot], height - 1, rest)
@@ -182,6 +192,8 @@ fn Digits.closed_page(self, number: PageNumber) -> read Page? {
 
 // Does for pages what `used_words` does for words.
 fn Digits.used_pages(self, count: Size) -> Size {
+  claim result <= count
+
   start = @open_number * pages_per_region
   in_open = @open.used_pages(1, (count - start).clamp(0, pages_per_region))
   in_tree = @root.used_pages(@height, min(count, pages_under(@height)))
@@ -190,7 +202,15 @@ fn Digits.used_pages(self, count: Size) -> Size {
 
 // Opens another region, and puts the one that was open back in the tree.
 fn Digits.turn_to(edit self, number: Size) {
-  while number * pages_per_region >= pages_under(@height) { @add_level() }
+  require number != @open_number, number < max_pages / pages_per_region
+  claim @open_number == number
+  claim every other: Place { identical(@contents(other), (old self).contents(other)) }
+
+  while number * pages_per_region >= pages_under(@height) {
+    decreases max_height - @height
+
+    @add_level()
+  }
 
   next = @root.exchange(@height, number * pages_per_region, :absent)
   _ = @root.exchange(@height, @open_number * pages_per_region, replace(edit @open, next))
@@ -199,6 +219,8 @@ fn Digits.turn_to(edit self, number: Size) {
 
 fn Digits.add_level(edit self) {
   require @height < max_height
+  claim @height == old @height + 1 and @open_number == old @open_number
+  claim every number: Place { identical(@contents(number), (old self).contents(number)) }
 
   if @root is not :absent {
     var table = Box.of(Table {})
@@ -212,7 +234,22 @@ fn Digits.add_level(edit self) {
 
 // Puts a region in the tree, given its first page's number, and returns the one that was there.
 fn Node.exchange(edit self, height: Height, number: Place, take region: Node) -> Node {
-  require height > 0, number < pages_under(height)
+  require height > 0, number < pages_under(height), number % pages_per_region == 0
+  claim every at in 0..pages_per_region {
+    identical(result.contents(1, at), (old self).contents(height, number + at))
+  }
+
+  claim every other in 0..pages_under(height) {
+    identical(
+      @contents(height, other),
+      if number <= other < number + pages_per_region {
+        (old region).contents(1, other - number)
+      } else {
+        (old self).contents(height, other)
+      },
+    )
+  }
+
   decreases height
 
   if height == 1 { return replace(edit self, region) }
@@ -222,6 +259,39 @@ fn Node.exchange(edit self, height: Height, number: Place, take region: Node) ->
   previous = table.children[slot].exchange(height - 1, rest, region)
   table.used = with_bit(table.used, slot, table.children[slot].is_used())
   previous
+}
+
+// Sets a cell in a region.
+inline fn Node.set(edit self, number: Size, slot: pages.Slot, cell: Cell) {
+  require number < pages_per_region
+  claim @contents(1, number).cell(slot) == cell
+  claim every at: pages.Slot {
+    at == slot or @contents(1, number).cell(at) == (old self).contents(1, number).cell(at)
+  }
+
+  claim every other in 0..pages_per_region {
+    other == number or identical(@contents(1, other), (old self).contents(1, other))
+  }
+
+  edit region = @as_table()
+  edit shelf = region.children[number / 64].as_shelf()
+  shelf.set(number % 64, slot, cell)
+  is_used = shelf.used != 0
+  region.used = with_bit(region.used, number / 64, is_used)
+}
+
+inline fn Shelf.set(edit self, number: Slot, slot: pages.Slot, cell: Cell) {
+  claim @pages[number].cell(slot) == cell
+  claim every at: pages.Slot {
+    at == slot or @pages[number].cell(at) == (old self).pages[number].cell(at)
+  }
+
+  claim every other: Slot {
+    other == number or identical(@pages[other], old @pages[other])
+  }
+
+  @pages[number].set(slot, cell)
+  @used = with_bit(@used, number, @pages[number].is_used())
 }
 
 inline fn Node.as_table(edit self) -> edit Table {
@@ -248,6 +318,7 @@ fn Node.is_used(self) -> Bool {
 // in vain, so this follows at most two paths down.
 fn Node.used_pages(self, height: Height, count: Place) -> Place {
   require count <= pages_under(height)
+  claim result <= count
   decreases height
 
   if count == 0 { return 0 }
@@ -259,7 +330,14 @@ fn Node.used_pages(self, height: Height, count: Place) -> Place {
   span = pages_under(height - 1)
   var left = bits_through(table.used, locate(height, count - 1).0)
   while left != 0 {
+    invariant every slot in 0..64 {
+      if has_bit(left, slot) { slot * span < count }
+    }
+
+    decreases left
+
     slot = left.bit_width() - 1
+    prove has_bit(left, slot)
     first = slot * span
     found = table.children[slot].used_pages(height - 1, min(count - first, span))
     if found > 0 { return first + found }
@@ -285,17 +363,26 @@ pub spec fn Digits.cell(self, place: Int) -> Cell {
   opaque
 
   if place < 0 { return Cell {} }
-  @get(place)
+  @contents(place / page_size).cell(place % page_size)
 }
 
-// Whether the list, highest first, has every word from `lowest` up that has a digit other than 0.
-pub spec fn Digits.has_no_other_words(self, numbers: [Place], lowest: Int) -> Bool {
-  (every at, number in numbers {
-    lowest <= number < max_words and every earlier in 0..at { numbers[earlier] > number }
-  })
-    and every place: Place {
-      if place / word_size >= lowest and @cell(place).digit != 0 { numbers.has(place / word_size) }
+// Whether every page's weight and every `used` bit is right, which the searches rely on.
+pub spec fn Digits.is_sound(self) -> Bool {
+  @first.is_sound() and @open.is_sound(1) and @root.is_sound(@height)
+}
+
+spec fn Node.is_sound(self, height: Height) -> Bool {
+  decreases height
+
+  match self {
+    :absent => true
+    :shelf(shelf) => height == 0 and every at, page in shelf.pages {
+      page.is_sound() and has_bit(shelf.used, at) == page.is_used()
     }
+    :table(table) => height > 0 and every at, child in table.children {
+      child.is_sound(height - 1) and has_bit(table.used, at) == child.is_used()
+    }
+  }
 }
 
 // The number that the digits in start..end make by themselves.
@@ -305,9 +392,40 @@ pub spec fn Digits.worth(self, start: Int, end: Int) -> Int {
   if start >= end { 0 } else { @cell(start).digit + 2 * @worth(start + 1, end) }
 }
 
-// The number that all the digits make.
+// The number that all the digits make. If they're all on the first page, it reads no further, so
+// that a test can work it out.
 pub spec fn Digits.total(self) -> Int {
   opaque
 
-  @worth(0, max_words * word_size)
+  @worth(0, @extent())
+}
+
+spec fn Digits.extent(self) -> Int {
+  if @open is :absent and @root is :absent {
+    min(@first.codes.size, page_size)
+  } else {
+    max_words * word_size
+  }
+}
+
+spec fn Digits.contents(self, number: Int) -> Page {
+  if number == 0 { return @first }
+  if number / pages_per_region == @open_number {
+    return @open.contents(1, number % pages_per_region)
+  }
+
+  @root.contents(@height, number)
+}
+
+spec fn Node.contents(self, height: Height, number: Int) -> Page {
+  decreases height
+
+  if not (0 <= number < pages_under(height)) { return Page.new() }
+  if height == 0 {
+    return if self is :shelf(shelf) { shelf.pages[number] } else { Page.new() }
+  }
+
+  :table(table) = self else return Page.new()
+  span = pages_under(height - 1)
+  table.children[number / span].contents(height - 1, number % span)
 }

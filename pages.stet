@@ -1,6 +1,5 @@
 // Stores the digits and links of 4,096 neighboring places, in a byte each.
 
-import hint
 import masks
 
 pub const page_size = 4096
@@ -29,10 +28,11 @@ pub type Code = i8 where -64 <= it < 96
 
 // Links this long are rare. They're kept apart, and their codes have this number in their place.
 pub const long_link = 31
+pub type LinkBits = Int where 0 <= it <= long_link
 
 pub inline fn digit_of(code: Code) -> Digit { code >> 5 }
-pub inline fn link_of(code: Code) -> Int { Int(code & 31) }
-pub inline fn code_of(digit: Digit, link: Int = 0) -> Code { i8(32 * Int(digit) + link) }
+pub inline fn link_of(code: Code) -> LinkBits { Int(code & 31) }
+pub inline fn code_of(digit: Digit, link: LinkBits = 0) -> Code { i8(32 * Int(digit) + link) }
 
 // Returns the link, if it's less than 16.
 pub inline fn short_link(code: Code) -> Int? {
@@ -50,7 +50,7 @@ pub type Page {
 
   // The sum of the digits' squares, which is 0 only if they all are. It's cheaper to keep up than a
   // count, since a step changes it by `2 * digit * step + 1` whatever the digit is.
-  pub weight: Int = 0,
+  weight: Int = 0,
 
   long_links: Box<[Box<[Place; word_size]>?; words_per_page]>? = none,
 }
@@ -60,18 +60,27 @@ pub fn Page.new() -> Page { Page {} }
 // Returns whether any digit isn't 0.
 pub inline fn Page.is_used(self) -> Bool { @weight != 0 }
 
+pub inline fn Page.add_weight(edit self, gain: Int) {
+  @weight = @weight.checked_add(gain) else panic("a page weighs at most 4 for each place")
+}
+
 pub inline fn Page.get(self, slot: Slot) -> Cell {
+  claim result == @cell(slot)
+
   code = @codes.get(slot) else return Cell {}
   link = link_of(code)
   Cell { digit: digit_of(code), link: if link < long_link { link } else { @long_link_at(slot) } }
 }
 
 pub inline fn Page.set(edit self, slot: Slot, cell: Cell) {
+  claim @cell(slot) == cell
+  claim every other: Slot { other == slot or @cell(other) == (old self).cell(other) }
+
   needed = min(slot + headroom, page_size)
   if needed > @codes.size { @grow_to(needed) }
   if cell.link >= long_link { @set_long_link(slot, cell.link) }
   before = digit_of(@codes[slot])
-  @weight += weight_gain(before, cell.digit - before)
+  @add_weight(weight_gain(before, cell.digit - before))
   @codes[slot] = code_of(cell.digit, min(cell.link, long_link))
 }
 
@@ -104,8 +113,6 @@ pub simd fn Page.word_value(self, word: Word) -> i128 {
 fn Page.grow_to(edit self, needed: Size) {
   require @codes.size < needed <= page_size
 
-  hint.no_inline()
-
   size = needed.round_up(growth)
   @codes.reserve_exact(if @codes.is_empty() { size } else { page_size - @codes.size })
   @codes.grow_to(size, 0)
@@ -124,4 +131,26 @@ fn Page.set_long_link(edit self, slot: Slot, link: Place) {
   if word is none { word = Box.of([0; word_size]) }
   edit links = word else never
   links.value[slot % word_size] = link
+}
+
+// For claims: whether the size and the weight are as they should be.
+pub spec fn Page.is_sound(self) -> Bool {
+  @codes.size <= page_size
+    and @codes.size % growth == 0
+    and @weight == @codes.sum(code => (code >> 5) * (code >> 5))
+}
+
+// For claims: what's stored for a slot.
+pub spec fn Page.cell(self, slot: Slot) -> Cell {
+  code = @codes.get(slot) else return Cell {}
+  Cell {
+    digit: code >> 5,
+    link: if (code & 31) < long_link { code & 31 } else { @link_apart(slot) },
+  }
+}
+
+spec fn Page.link_apart(self, slot: Slot) -> Place {
+  words = @long_links else return 0
+  links = words.value[slot / word_size] else return 0
+  links.value[slot % word_size]
 }

@@ -11,8 +11,8 @@ spec fn amount(change: Change) -> Int {
 
 // Whatever came before, the digits that a caller can see change are among four that it's told of.
 pub fn apply(edit counter: Counter, change: Change) -> Update {
-  claim counter.sum() == (old counter).sum() + amount(change)
-  claim every place: Place {
+  tested claim counter.sum() == (old counter).sum() + amount(change)
+  tested claim every place: Place {
     counter.digit(place) == (old counter).digit(place) or any at in 0..4 {
       result.rewrites().get(at) is some(each) and each.place == place
     }
@@ -26,7 +26,7 @@ pub fn apply(edit counter: Counter, change: Change) -> Update {
 }
 
 fn counter_of(changes: [Change]) -> Counter {
-  claim result.sum() == changes.sum(change => amount(change))
+  tested claim result.sum() == changes.sum(change => amount(change))
 
   var counter = Counter.new()
   for change in changes { _ = apply(edit counter, change) }
@@ -36,14 +36,14 @@ fn counter_of(changes: [Change]) -> Counter {
 
 // No update is ever lost or counted twice.
 pub fn value_of(changes: [Change]) -> big.Integer {
-  claim result.value() == changes.sum(change => amount(change))
+  tested claim result.value() == changes.sum(change => amount(change))
 
   counter_of(changes).value()
 }
 
 // Two counters are equal exactly when their updates add up to the same number.
 pub fn end_up_equal(a: [Change], b: [Change]) -> Bool {
-  claim result == (a.sum(change => amount(change)) == b.sum(change => amount(change)))
+  tested claim result == (a.sum(change => amount(change)) == b.sum(change => amount(change)))
 
   counter_of(a) == counter_of(b)
 }

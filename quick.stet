@@ -5,8 +5,6 @@
 // constants. Every branch tests all that it needs before its first write.
 part of counters
 
-import hint
-
 inline fn update(edit row: Digits, place: Size, step: Step) -> Update {
   if edit row.ready_page(place) is some(page)
       and update_page(edit page, place, step) is some(record) {
@@ -14,7 +12,6 @@ inline fn update(edit row: Digits, place: Size, step: Step) -> Update {
     return record
   }
 
-  hint.cold_path()
   update_anywhere(edit row, place, step)
 }
 
@@ -24,7 +21,7 @@ inline fn update_page(edit page: Page, place: Size, step: Step) -> Update? {
   if slot + headroom > page.codes.size { return none }
   var gain = 0
   record = try update_codes(edit page.codes[slot..slot + headroom], edit gain, place, step)
-  page.weight += gain
+  page.add_weight(gain)
   record
 }
 

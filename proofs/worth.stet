@@ -1,7 +1,7 @@
 // Facts about the number that some digits make.
 part of digits
 
-pub proof fn zeros_are_worthless(row: Digits, start: Int, end: Int) {
+proof fn zeros_are_worthless(row: Digits, start: Int, end: Int) {
   require every place in start..end { row.cell(place).digit == 0 }
   claim row.worth(start, end) == 0
   decreases end - start
@@ -23,7 +23,7 @@ proof fn one_digit_changed(before: Digits, after: Digits, place: Int, start: Int
   if start < end { one_digit_changed(before, after, place, start + 1, end) }
 }
 
-pub proof fn worth_splits(row: Digits, start: Int, middle: Int, end: Int) {
+proof fn worth_splits(row: Digits, start: Int, middle: Int, end: Int) {
   require start <= middle <= end
   claim row.worth(start, end)
     == row.worth(start, middle) + (1 << (middle - start)) * row.worth(middle, end)
@@ -32,10 +32,9 @@ pub proof fn worth_splits(row: Digits, start: Int, middle: Int, end: Int) {
   if start < middle { worth_splits(row, start + 1, middle, end) }
 }
 
-pub proof fn worth_is_bounded(row: Digits, start: Int, end: Int) {
-  require start <= end
-  claim row.worth(start, end).abs() <= 2 * (1 << (end - start)) - 2
-  decreases end - start
+proof fn total_is_every_place(row: Digits) {
+  claim row.total() == row.worth(0, max_words * word_size)
 
-  if start < end { worth_is_bounded(row, start + 1, end) }
+  zeros_are_worthless(row, row.extent(), max_words * word_size)
+  worth_splits(row, 0, row.extent(), max_words * word_size)
 }
