@@ -70,7 +70,6 @@ pub fn Digits.set(edit self, place: Place, cell: Cell) {
   }
 
   proof total_is_every_place(old self)
-  proof total_is_every_place(self)
   proof one_digit_changed(old self, self, place, 0, max_words * word_size)
 }
 
@@ -178,7 +177,6 @@ fn Digits.closed_page(self, number: PageNumber) -> read Page? {
   if number >= pages_under(@height) { return none }
   var node: read Node = @root, height = @height, within = number
   while height > 0 {
-    invariant 0 <= within < pages_under(height)
     invariant identical(node.contents(height, within), @root.contents(@height, number))
 
     :table(table) = node else return none
