@@ -114,7 +114,7 @@ pub inline fn Counter.subtract_power(edit self, exponent: Size) -> ignorable Upd
 }
 
 // Returns the digit as it's stored, which depends on the order of the updates as well as their sum.
-pub fn Counter.digit(self, place: Place) -> Digit { @digits.get(place).digit }
+pub fn Counter.digit(self, place: Place) -> Digit { @digits.digit(place) }
 
 // Returns how many places it takes to show the digits, without leading zeros. The value is less
 // than 2^(width + 1) away from 0. It may be much closer, since digits can cancel.
@@ -242,7 +242,7 @@ fn update_anywhere(edit row: Digits, place: Size, step: Step) -> Update {
   }
 
   var record = Draft { slots: [Rewrite { place: 0, before: 0, after: 0 }; max_rewrites], size: 0 }
-  before = row.get(place).digit
+  before = row.digit(place)
   match before * step {
     // 0 + 1 is 1, which would join the run above to whatever is below.
     0 => {
@@ -291,7 +291,7 @@ fn repair_above(edit row: Digits, place: Place, step: Step, edit record: Draft) 
   above = row.get(start)
   if above.digit * step <= 0 { return }
   end = climb(start, above.link)
-  if row.get(end).digit != 2 * step { return }
+  if row.digit(end) != 2 * step { return }
   carry(edit row, end, 2 * step, step, edit record)
 }
 
@@ -314,7 +314,7 @@ fn bump(edit row: Digits, place: Place, step: Step, edit record: Draft) {
   claim row.total() == (old row).total() + step * (1 << place)
   claim record.size == old record.size + 1 and records(old record, record, old row, row)
 
-  before = row.get(place).digit
+  before = row.digit(place)
   if before == 2 * step { panic("every carry has room") }
   link = if before == 0 { climb(row.get(climb(place, 1)).link, 1) } else { 0 }
   write(edit row, Rewrite { place, before, after: before + step }, link, edit record)

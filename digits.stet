@@ -6,7 +6,7 @@
 
 part proofs/worth
 
-import ./pages { Cell, Page, Place, page_size, word_size, words_per_page }
+import ./pages { Cell, Digit, Page, Place, page_size, word_size, words_per_page }
 
 // A shelf has 64 pages, and a table has 64 children. A region is the pages under a table of
 // shelves.
@@ -49,11 +49,19 @@ pub fn Digits.new() -> Digits {
   Digits { first: Page.new(), open: :absent, open_number: 0, root: :absent, height: 1 }
 }
 
-pub fn Digits.get(self, place: Place) -> Cell {
+pub inline fn Digits.get(self, place: Place) -> Cell {
   claim result == @cell(place)
 
   page = @page(place / page_size) else return Cell {}
   page.get(place % page_size)
+}
+
+// Does what `get` does, but never has to look up a long link.
+pub inline fn Digits.digit(self, place: Place) -> Digit {
+  claim result == @cell(place).digit
+
+  page = @page(place / page_size) else return 0
+  page.digit(place % page_size)
 }
 
 pub fn Digits.set(edit self, place: Place, cell: Cell) {

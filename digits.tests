@@ -13,7 +13,10 @@ test "it behaves like a Map of places" (writes: List<(NearEdge, Cell)>, probes: 
     model[edge.place()] = cell
   }
 
-  for place, cell in model { expect digits.get(place) == cell }
+  for place, cell in model {
+    expect digits.get(place) == cell and digits.digit(place) == cell.digit
+  }
+
   for edge in probes {
     expect digits.get(edge.place()) == (model.get(edge.place()) else Cell {})
   }

@@ -72,6 +72,12 @@ pub inline fn Page.get(self, slot: Slot) -> Cell {
   Cell { digit: digit_of(code), link: if link < long_link { link } else { @long_link_at(slot) } }
 }
 
+pub inline fn Page.digit(self, slot: Slot) -> Digit {
+  claim result == @cell(slot).digit
+
+  if @codes.get(slot) is some(code) { digit_of(code) } else { 0 }
+}
+
 pub inline fn Page.set(edit self, slot: Slot, cell: Cell) {
   claim @cell(slot) == cell
   claim every other: Slot { other == slot or @cell(other) == (old self).cell(other) }

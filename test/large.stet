@@ -53,9 +53,30 @@ fn scatter_over_every_exponent() {
   check(counter == Counter.new() and counter.binary() == "0", "nothing is left")
 }
 
+// The updates reach over two regions, and an ordinary counter adds up those of each sign.
+fn scatter_over_a_wide_row() {
+  var rng = random.new(1), counter = Counter.new()
+  var sums = List.filled(2, List.filled(2 * width / 64 + 1, u64(0)))
+  for _ in 0..3_000_000 {
+    (exponent, is_add) = (rng.below(2 * width), rng.below(4) > 0)
+    if is_add { counter.add_power(exponent) } else { counter.subtract_power(exponent) }
+    var amount = u64(1) << (exponent % 64)
+    for edit limb in sums[Int(is_add)][exponent / 64..] {
+      limb +%= amount
+      if limb >= amount { break }
+      amount = 1
+    }
+  }
+
+  sum = big.Nat.from_limbs(sums[1]).to_integer().sub(big.Nat.from_limbs(sums[0]).to_integer())
+  check(counter.value() == sum and counter.sign() == sum.sign(), "the value is the sum")
+  check(counter.binary() == sum.to_radix(2), "the binary value is the sum's")
+}
+
 fn main() {
   flip_under_a_row_of_ones()
   repair_from_far_below()
   compare_digits_that_cancel()
   scatter_over_every_exponent()
+  scatter_over_a_wide_row()
 }
