@@ -236,3 +236,19 @@ test "the same updates near edges in another order give an equal counter" (seed:
   second.subtract_power(0)
   expect counter_of(changes).compare(second) == 1
 }
+
+// The quick update takes links up to 15, and a code holds them up to 30.
+test "a carry that joins a long chain of links makes the same writes as the plain version" (
+  seed: u32,
+) {
+  var rng = random.new(seed)
+  for length in [15, 16, 29, 30, 31, 32] {
+    is_add = rng.below(2) == 0
+    run = List.filled_by(2 * length, at => change_of(4 + length - at / 2, is_add))
+    below = List.filled_by(25, _ => change_of(rng.below(5), is_add))
+
+    // This puts a 2 where the links lead, so that a link of the wrong length misses a repair.
+    end = [change_of(6 + length, is_add), change_of(5 + length, is_add)]
+    expect_same_as_plain(run + below + end + List.filled_by(6, at => change_of(at, is_add)))
+  }
+}
