@@ -10,7 +10,7 @@
 3. Two counters are equal exactly when their values are, whatever their digits.
 4. The sign and the binary value that I'm given are those of that sum.
 5. The record of an update leaves out no digit that it rewrote.
-6. An update hides no other long job, such as a search for a repair or a copy of the digits to a larger block.
+6. An update hides no other long job, such as a search for a repair or a copy of the digits to a larger block. The most that it copies is a page that it writes to, which is under 4 KB.
 
 ## Other rules
 - A place that one update writes twice is in its record twice, and both writes count toward the four.

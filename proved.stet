@@ -1,5 +1,5 @@
 // Laws about several calls, in terms of what a caller can see. This file is only here for its
-// proofs, and the package's users can't import it.
+// claims, and the package's users can't import it. They're tested until quick.stet has been proved.
 import big
 import ./counters { Counter, Place, Update }
 
