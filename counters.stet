@@ -241,6 +241,10 @@ fn update_anywhere(edit row: Digits, place: Size, step: Step) -> Update {
     result.lists(other) or row.cell(other) == (old row).cell(other)
   }
 
+  // It finds its repair without a search.
+  claim Digits.set.calls.size <= max_rewrites
+  claim Digits.get.calls.size <= 3 and Digits.digit.calls.size <= 4
+
   var record = Draft { slots: [Rewrite { place: 0, before: 0, after: 0 }; max_rewrites], size: 0 }
   before = row.digit(place)
   match before * step {

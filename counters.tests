@@ -1,5 +1,6 @@
 import big
 import random
+import sim
 import ./helpers {
   Change, apply, change_of, changes_near_edges, counter_of, plain_apply, plain_sum, random_changes,
 }
@@ -251,4 +252,27 @@ test "a carry that joins a long chain of links makes the same writes as the plai
     end = [change_of(6 + length, is_add), change_of(5 + length, is_add)]
     expect_same_as_plain(run + below + end + List.filled_by(6, at => change_of(at, is_add)))
   }
+}
+
+// Returns how many bytes each update asks the heap for.
+fn allocations(edit counter: Counter, changes: [Change]) -> List<Int> {
+  changes.map(change => sim.bytes_allocated(() => { apply(edit counter, change) }))
+}
+
+test "an update allocates no more in a large counter than in a small one" {
+  var small = counter_of([:add(1 << 24), :add(4096)])
+  var large = counter_of(List.filled_by(600, n => Change.add(n << 20)) + [Change.add(4096)])
+
+  // Each of these adds a level to the tree, or a path to it.
+  changes = List.filled_by(27, n => Change.add(1 << (30 + n)))
+  bytes = allocations(edit small, changes)
+  expect allocations(edit large, changes) == bytes
+  expect bytes.all(each => 0 < each < 32_000)
+}
+
+test "filling a page moves it once, and then its updates allocate nothing" {
+  var counter = Counter.new()
+  filling = allocations(edit counter, List.filled_by(4096, n => Change.add(n)))
+  expect filling.filter(bytes => bytes > 0) == [128, 4096 - 128]  // Only the growth counts.
+  expect allocations(edit counter, random_changes(1, 200)).all(bytes => bytes == 0)
 }

@@ -6,6 +6,11 @@
 part of counters
 
 inline fn update(edit row: Digits, place: Size, step: Step) -> Update {
+  claim terminates
+  claim never uses Digits.used_pages
+  claim never uses Page.width
+  claim never uses Page.word_value
+
   if edit row.ready_page(place) is some(page)
       and update_page(edit page, place, step) is some(record) {
     if not page.is_used() and place >= page_size { row.mark_blank(place) }
@@ -17,6 +22,9 @@ inline fn update(edit row: Digits, place: Size, step: Step) -> Update {
 
 // Returns none, and changes nothing, if the update needs the general code.
 inline fn update_page(edit page: Page, place: Size, step: Step) -> Update? {
+  claim never allocates
+  claim never frees
+
   slot = place % page_size
   if slot + headroom > page.codes.size { return none }
   var gain = 0
