@@ -22,7 +22,8 @@ part quick
 import big
 import ./digits { Digits }
 import ./pages {
-  Cell, Code, Page, code_of, digit_of, headroom, link_of, page_size, short_link, weight_gain,
+  Cell, Code, Page, code_of, digit_of, headroom, link_of, long_link, page_size, short_link,
+  weight_gain, weight_of,
 }
 
 // The most digits that one update rewrites.
@@ -72,7 +73,7 @@ spec fn Draft.lists(self, place: Int) -> Bool {
 }
 
 pub type Counter { digits: Digits }
-  tested claim @digits.is_sound()
+  claim @digits.is_sound()
 
 // Counters are equal if their values are, whatever their digits.
 Counter is Equal {
@@ -236,6 +237,8 @@ type Step = i8 where it == 1 or it == -1
 
 // Makes any update, a cell at a time. Most take the faster way in quick.stet.
 fn update_anywhere(edit row: Digits, place: Size, step: Step) -> Update {
+  proved require row.is_sound()
+  claim row.is_sound()
   claim row.total() == (old row).total() + step * (1 << place)
   claim every other: Place {
     result.lists(other) or row.cell(other) == (old row).cell(other)
@@ -286,7 +289,8 @@ fn Draft.finish(self) -> Update {
 
 // Repairs the 2 at the end of the run that starts just above this place, if there's such a run.
 fn repair_above(edit row: Digits, place: Place, step: Step, edit record: Draft) {
-  proved require record.size <= max_rewrites - 2
+  proved require row.is_sound() and record.size <= max_rewrites - 2
+  claim row.is_sound()
   claim same_below(old row, row, place + 1)
   claim row.total() == (old row).total()
   claim record.size <= old record.size + 2 and records(old record, record, old row, row)
@@ -301,7 +305,8 @@ fn repair_above(edit row: Digits, place: Place, step: Step, edit record: Draft) 
 
 // Clears a digit, and adds one to the next.
 fn carry(edit row: Digits, place: Place, before: Digit, step: Step, edit record: Draft) {
-  proved require record.size <= max_rewrites - 2
+  proved require row.is_sound() and record.size <= max_rewrites - 2
+  claim row.is_sound()
   claim row.cell(place).digit == 0
   claim same_below(old row, row, place)
   claim row.total() == (old row).total() + (2 * step - (old row).cell(place).digit) * (1 << place)
@@ -313,7 +318,8 @@ fn carry(edit row: Digits, place: Place, before: Digit, step: Step, edit record:
 
 // Adds one to a digit that has room for it. A new 1 joins any run above it, and so shares its end.
 fn bump(edit row: Digits, place: Place, step: Step, edit record: Draft) {
-  proved require record.size < max_rewrites
+  proved require row.is_sound() and record.size < max_rewrites
+  claim row.is_sound()
   claim same_below(old row, row, place)
   claim row.total() == (old row).total() + step * (1 << place)
   claim record.size == old record.size + 1 and records(old record, record, old row, row)
@@ -326,7 +332,9 @@ fn bump(edit row: Digits, place: Place, step: Step, edit record: Draft) {
 
 // Every write of `update_anywhere` comes through here, so the record can't miss one.
 fn write(edit row: Digits, rewrite: Rewrite, link: Place, edit record: Draft) {
+  proved require row.is_sound()
   proved require record.size < max_rewrites
+  claim row.is_sound()
   claim row.cell(rewrite.place) == Cell { digit: rewrite.after, link }
   claim every other: Place {
     other == rewrite.place or row.cell(other) == (old row).cell(other)

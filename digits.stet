@@ -4,7 +4,7 @@
 // the whole gap with zeros. Either would spoil a deadline just as a long carry does. Here, a write
 // visits a few nodes on each level at most.
 
-part proofs/worth
+part proofs/region, proofs/worth
 
 import ./pages { Cell, Digit, Page, Place, page_size, word_size, words_per_page }
 
@@ -44,12 +44,13 @@ pub type Digits { first: Page, open: Node, open_number: Size, root: Node, height
 
 pub fn Digits.new() -> Digits {
   claim every place: Place { result.cell(place) == Cell {} }
-  claim result.total() == 0
+  claim result.is_sound() and result.total() == 0
 
   Digits { first: Page.new(), open: :absent, open_number: 0, root: :absent, height: 1 }
 }
 
 pub inline fn Digits.get(self, place: Place) -> Cell {
+  proved require @is_sound()
   claim result == @cell(place)
 
   page = @page(place / page_size) else return Cell {}
@@ -65,6 +66,8 @@ pub inline fn Digits.digit(self, place: Place) -> Digit {
 }
 
 pub fn Digits.set(edit self, place: Place, cell: Cell) {
+  proved require @is_sound()
+  claim @is_sound()
   claim @cell(place) == cell
   claim every other: Place { other == place or @cell(other) == (old self).cell(other) }
   claim @total() == (old self).total() + (cell.digit - (old self).cell(place).digit) * (1 << place)
@@ -94,6 +97,12 @@ pub fn Digits.ready_page(self, place: Size) -> edit Page? {
 
 // Notes that a page from `ready_page` has no digits left.
 pub fn Digits.mark_blank(edit self, place: Size) {
+  spec page = place / page_size
+
+  proved require page > 0 and @is_open(page) and not @open_page(page).is_used()
+  claim @differs_only_at(old self, page) and @is_marked(page)
+  claim identical(@open_page(page), (old self).open_page(page))
+
   number = place / page_size
   edit region = @open.as_table()
   edit shelf = region.children[number / 64 % 64].as_shelf()
@@ -209,10 +218,12 @@ fn Digits.used_pages(self, count: Size) -> Size {
 // Opens another region, and puts the one that was open back in the tree.
 fn Digits.turn_to(edit self, number: Size) {
   require number != @open_number, number < max_pages / pages_per_region
-  claim @open_number == number
+  proved require @is_sound()
+  claim @is_sound() and @open_number == number
   claim every other: Place { identical(@contents(other), (old self).contents(other)) }
 
   while number * pages_per_region >= pages_under(@height) {
+    invariant @is_sound()
     decreases max_height - @height
 
     @add_level()
@@ -225,6 +236,8 @@ fn Digits.turn_to(edit self, number: Size) {
 
 fn Digits.add_level(edit self) {
   require @height < max_height
+  proved require @is_sound()
+  claim @is_sound()
   claim @height == old @height + 1 and @open_number == old @open_number
   claim every number: Place { identical(@contents(number), (old self).contents(number)) }
 
@@ -241,6 +254,8 @@ fn Digits.add_level(edit self) {
 // Puts a region in the tree, given its first page's number, and returns the one that was there.
 fn Node.exchange(edit self, height: Height, number: Place, take region: Node) -> Node {
   require height > 0, number < pages_under(height), number % pages_per_region == 0
+  proved require @is_sound(height) and region.is_sound(1)
+  claim @is_sound(height) and result.is_sound(1)
   claim every at in 0..pages_per_region {
     identical(result.contents(1, at), (old self).contents(height, number + at))
   }
@@ -270,6 +285,8 @@ fn Node.exchange(edit self, height: Height, number: Place, take region: Node) ->
 // Sets a cell in a region.
 inline fn Node.set(edit self, number: Size, slot: pages.Slot, cell: Cell) {
   require number < pages_per_region
+  proved require @is_sound(1)
+  claim @is_sound(1)
   claim @contents(1, number).cell(slot) == cell
   claim every at: pages.Slot {
     at == slot or @contents(1, number).cell(at) == (old self).contents(1, number).cell(at)
@@ -280,13 +297,26 @@ inline fn Node.set(edit self, number: Size, slot: pages.Slot, cell: Cell) {
   }
 
   edit region = @as_table()
+  prove region.is_sound_region()
+  prove region.children[number / 64].is_sound(0)
+  spec before = region
   edit shelf = region.children[number / 64].as_shelf()
+  prove shelf.is_sound()
   shelf.set(number % 64, slot, cell)
   is_used = shelf.used != 0
   region.used = with_bit(region.used, number / 64, is_used)
+  prove region.children[number / 64].is_sound(0)
+  prove region.is_sound_region()
+  proof region_is_sound(self)
+  prove every other in 0..pages_per_region {
+    identical(@contents(1, other), region.page(other))
+      and identical((old self).contents(1, other), before.page(other))
+  }
 }
 
 inline fn Shelf.set(edit self, number: Slot, slot: pages.Slot, cell: Cell) {
+  proved require @is_sound()
+  claim @is_sound()
   claim @pages[number].cell(slot) == cell
   claim every at: pages.Slot {
     at == slot or @pages[number].cell(at) == (old self).pages[number].cell(at)
@@ -374,7 +404,22 @@ pub spec fn Digits.cell(self, place: Int) -> Cell {
 
 // Whether every page's weight and every `used` bit is right, which the searches rely on.
 pub spec fn Digits.is_sound(self) -> Bool {
-  @first.is_sound() and @open.is_sound(1) and @root.is_sound(@height)
+  @first.is_sound() and @open.is_sound(1) and @root.is_sound(@height) and @has_no_hidden_digits()
+}
+
+// Whether the gaps that the first page and the open region leave are blank.
+spec fn Digits.has_no_hidden_digits(self) -> Bool {
+  (@open_number != 0 or not @open.contents(1, 0).is_used()) and every number: Place {
+    if number == 0 or number / pages_per_region == @open_number {
+      not @root.contents(@height, number).is_used()
+    }
+  }
+}
+
+spec fn Shelf.is_sound(self) -> Bool {
+  every at in 0..64 {
+    @pages[at].is_sound() and has_bit(@used, at) == @pages[at].is_used()
+  }
 }
 
 spec fn Node.is_sound(self, height: Height) -> Bool {
@@ -382,11 +427,10 @@ spec fn Node.is_sound(self, height: Height) -> Bool {
 
   match self {
     :absent => true
-    :shelf(shelf) => height == 0 and every at, page in shelf.pages {
-      page.is_sound() and has_bit(shelf.used, at) == page.is_used()
-    }
-    :table(table) => height > 0 and every at, child in table.children {
-      child.is_sound(height - 1) and has_bit(table.used, at) == child.is_used()
+    :shelf(shelf) => height == 0 and shelf.is_sound()
+    :table(table) => height > 0 and every at in 0..64 {
+      table.children[at].is_sound(height - 1)
+        and has_bit(table.used, at) == table.children[at].is_used()
     }
   }
 }
@@ -414,7 +458,9 @@ spec fn Digits.extent(self) -> Int {
   }
 }
 
-spec fn Digits.contents(self, number: Int) -> Page {
+pub spec fn Digits.contents(self, number: Int) -> Page {
+  claim if @is_sound() { result.is_sound() }
+
   if number == 0 { return @first }
   if number / pages_per_region == @open_number {
     return @open.contents(1, number % pages_per_region)
@@ -424,6 +470,7 @@ spec fn Digits.contents(self, number: Int) -> Page {
 }
 
 spec fn Node.contents(self, height: Height, number: Int) -> Page {
+  claim if @is_sound(height) { result.is_sound() and (@is_used() or not result.is_used()) }
   decreases height
 
   if not (0 <= number < pages_under(height)) { return Page.new() }

@@ -55,16 +55,23 @@ pub type Page {
   long_links: Box<[Box<[Place; word_size]>?; words_per_page]>? = none,
 }
 
-pub fn Page.new() -> Page { Page {} }
+pub fn Page.new() -> Page {
+  claim result.is_sound()
+
+  Page {}
+}
 
 // Returns whether any digit isn't 0.
 pub inline fn Page.is_used(self) -> Bool { @weight != 0 }
 
 pub inline fn Page.add_weight(edit self, gain: Int) {
-  @weight = @weight.checked_add(gain) else panic("a page weighs at most 4 for each place")
+  proved require 0 <= @weight + gain <= 4 * page_size
+
+  @weight = @weight.checked_add(gain) else never
 }
 
 pub inline fn Page.get(self, slot: Slot) -> Cell {
+  proved require @is_sound()
   claim result == @cell(slot)
 
   code = @codes.get(slot) else return Cell {}
@@ -79,6 +86,8 @@ pub inline fn Page.digit(self, slot: Slot) -> Digit {
 }
 
 pub inline fn Page.set(edit self, slot: Slot, cell: Cell) {
+  proved require @is_sound()
+  claim @is_sound()
   claim @cell(slot) == cell
   claim every other: Slot { other == slot or @cell(other) == (old self).cell(other) }
 
@@ -118,6 +127,9 @@ pub simd fn Page.word_value(self, word: Word) -> i128 {
 // second has room for the whole page, so growing never copies more than one page.
 fn Page.grow_to(edit self, needed: Size) {
   require @codes.size < needed <= page_size
+  proved require @is_sound()
+  claim @is_sound() and @codes.size >= needed
+  claim every slot: Slot { @cell(slot) == (old self).cell(slot) }
 
   size = needed.round_up(growth)
   @codes.reserve_exact(if @codes.is_empty() { size } else { page_size - @codes.size })
@@ -125,12 +137,21 @@ fn Page.grow_to(edit self, needed: Size) {
 }
 
 fn Page.long_link_at(self, slot: Slot) -> Place {
-  words = @long_links else panic("a long link was stored")
-  links = words.value[slot / word_size] else panic("a long link was stored")
+  proved require @has_link_apart(slot)
+
+  words = @long_links else never
+  links = words.value[slot / word_size] else never
   links.value[slot % word_size]
 }
 
 fn Page.set_long_link(edit self, slot: Slot, link: Place) {
+  claim @has_link_apart(slot) and @link_apart(slot) == link
+  claim every other: Slot {
+    if other != slot and (old self).has_link_apart(other) {
+      @has_link_apart(other) and @link_apart(other) == (old self).link_apart(other)
+    }
+  }
+
   if @long_links is none { @long_links = Box.of([none; words_per_page]) }
   edit words = @long_links else never
   edit word = words.value[slot / word_size]
@@ -139,11 +160,31 @@ fn Page.set_long_link(edit self, slot: Slot, link: Place) {
   links.value[slot % word_size] = link
 }
 
-// For claims: whether the size and the weight are as they should be.
+// For claims: whether the size and the weight are as they should be, and each long link is stored.
 pub spec fn Page.is_sound(self) -> Bool {
+  opaque
+
   @codes.size <= page_size
     and @codes.size % growth == 0
-    and @weight == @codes.sum(code => (code >> 5) * (code >> 5))
+    and @weight == weight_of(@codes)
+    and every slot in 0..@codes.size {
+      if (@codes[slot] & 31) == long_link { @has_link_apart(slot) }
+    }
+}
+
+// For claims: the sum of the digits' squares.
+pub spec fn weight_of(codes: [Code]) -> Int {
+  claim 0 <= result <= 4 * codes.size
+
+  codes.sum(code => square(code >> 5))
+}
+
+spec fn square(digit: Int) -> Int {
+  if digit == 0 { 0 } else if digit.abs() == 1 { 1 } else { 4 }
+}
+
+spec fn Page.has_link_apart(self, slot: Slot) -> Bool {
+  @long_links is some(words) and words.value[slot / word_size] is not none
 }
 
 // For claims: what's stored for a slot.

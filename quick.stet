@@ -6,22 +6,31 @@
 part of counters
 
 inline fn update(edit row: Digits, place: Size, step: Step) -> Update {
+  proved require row.is_sound()
+  claim row.is_sound()
   claim terminates
   claim never uses Digits.used_pages
   claim never uses Page.width
   claim never uses Page.word_value
 
+  spec number = place / page_size
+  proof if row.is_open(number) { digits.page_is_lent(row, number) }
   if edit row.ready_page(place) is some(page)
       and update_page(edit page, place, step) is some(record) {
     if not page.is_used() and place >= page_size { row.mark_blank(place) }
+    proof digits.page_is_returned(old row, row, number)
     return record
   }
 
+  prove identical(row, old row)
   update_anywhere(edit row, place, step)
 }
 
 // Returns none, and changes nothing, if the update needs the general code.
 inline fn update_page(edit page: Page, place: Size, step: Step) -> Update? {
+  proved require page.is_sound()
+  claim page.is_sound()
+  claim if result is none { identical(page, old page) }
   claim never allocates
   claim never frees
 
@@ -36,6 +45,10 @@ inline fn update_page(edit page: Page, place: Size, step: Step) -> Update? {
 // Here and below, `codes` starts at `place`, and `gain` is what the writes add to the page's
 // weight.
 inline fn update_codes(edit codes: [Code], edit gain: Int, place: Size, step: Step) -> Update? {
+  proved require codes.size == headroom
+  claim keeps_page_sound(old codes, codes, gain - old gain)
+  claim if result is none { codes == old codes }
+
   before = digit_of(codes[0])
   above = digit_of(codes[1])
   end = 1 + try short_link(codes[1])
@@ -95,6 +108,12 @@ inline fn bump_code(
   at: Int,
   step: Step,
 ) -> Rewrite {
+  proved require 0 <= at < codes.size - 1 and link_of(codes[at + 1]) + 1 < long_link
+  claim keeps_page_sound(old codes, codes, gain - old gain)
+  claim every other in 0..codes.size { other == at or codes[other] == (old codes)[other] }
+  claim link_of(codes[at]) <= link_of(codes[at + 1]) + 1
+  claim digit_of(codes[at]) == digit_of((old codes)[at]) + step
+
   before = digit_of(codes[at])
   if before == 2 * step { panic("every carry has room") }
   link = link_of(codes[at + 1]) + 1
@@ -111,7 +130,19 @@ inline fn write_code(
   before: Digit,
   change: Digit,
 ) -> Rewrite {
+  proved require 0 <= at < codes.size and digit_of(codes[at]) == before
+  claim keeps_page_sound(old codes, codes, gain - old gain)
+  claim every other in 0..codes.size { other == at or codes[other] == (old codes)[other] }
+  claim link_of(codes[at]) == 0
+
   codes[at] = code_of(before + change)
   gain += weight_gain(before, change)
   Rewrite { place: place + at, before, after: before + change }
+}
+
+// The gain is exact, and no code has come to stand for a long link.
+spec fn keeps_page_sound(before: [Code], after: [Code], gain: Int) -> Bool {
+  after.size == before.size
+    and weight_of(after) == weight_of(before) + gain
+    and every at in 0..after.size { link_of(after[at]) < long_link or after[at] == before[at] }
 }
