@@ -119,7 +119,14 @@ pub fn Counter.digit(self, place: Place) -> Digit { @digits.digit(place) }
 
 // Returns how many places it takes to show the digits, without leading zeros. The value is less
 // than 2^(width + 1) away from 0. It may be much closer, since digits can cancel.
-pub fn Counter.width(self) -> Int { @digits.width() }
+pub fn Counter.width(self) -> Int {
+  claim result == 0 or (result > 0 and @digit(result - 1) != 0)
+  claim every place: Place {
+    if place >= result { @digit(place) == 0 }
+  }
+
+  @digits.width()
+}
 
 // Returns -1, 0 or 1. It usually reads only the two highest digits, but it goes on down for as
 // long as they nearly cancel.
@@ -180,6 +187,8 @@ const word_base: i128 = 1 << pages.word_size
 // Subtracts a word at a time, from the top. Two digits differ by at most 4, so once the difference
 // so far is 4 or more, all the lower places together can't undo it.
 fn compare_rows(a: Digits, b: Digits) -> Int {
+  proved require a.is_sound() and b.is_sound()
+
   var difference: i128 = 0, words_left = digits.max_words, may_be_in_gap = true
   while words_left > 0 and -4 < difference < 4 {
     decreases words_left
@@ -201,6 +210,8 @@ fn compare_rows(a: Digits, b: Digits) -> Int {
 // A word makes one 64-bit limb and a carry. Limbs of 0 are only stored once a higher one needs
 // them, so digits that cancel take no memory, however high up they are.
 fn magnitude(row: Digits, is_negative: Bool) -> big.Nat {
+  proved require row.is_sound()
+
   var unread = row.used_page_numbers(), limbs = List<u64>(), number = 0, pending: i128 = 0
   limbs.reserve_exact(unread.size * pages.words_per_page + 1)
   while pending != 0 or not unread.is_empty() {

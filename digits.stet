@@ -113,9 +113,16 @@ pub fn Digits.mark_blank(edit self, place: Size) {
 
 // Returns one more than the highest place whose digit isn't 0, or 0 if there's no such place.
 pub fn Digits.width(self) -> Int {
+  proved require @is_sound()
+  claim result == 0 or (result > 0 and @cell(result - 1).digit != 0)
+  claim every place: Place {
+    if place >= result { @cell(place).digit == 0 }
+  }
+
   number = @used_pages(max_pages) - 1
   if number < 0 { return 0 }
-  page = @page(number) else panic("a used page is there")
+  page = @page(number) else never
+  proof pages.used_page_has_a_digit(page)
   (number * page_size).checked_add(page.width(words_per_page))
     else panic("the highest place is blank")
 }
@@ -124,16 +131,20 @@ pub fn Digits.width(self) -> Int {
 // remain.
 pub fn Digits.used_words(self, count: Place) -> Place {
   require count <= max_words
+  proved require @is_sound()
   claim result <= count
+  claim @is_blank(result * word_size, count * word_size)
 
   // Only the page that `count` ends in can be searched in vain, so this goes around at most twice.
   var left = count
   while left > 0 {
+    invariant left <= count and @is_blank(left * word_size, count * word_size)
     decreases left
 
     number = (left - 1) / words_per_page
     start = number * words_per_page
     found = if @page(number) is some(page) { page.width(left - start) } else { 0 }
+    prove @is_blank(number * page_size + found, left * word_size)
     if found > 0 { return start + found.ceil_div(word_size) }
     left = @used_pages(number) * words_per_page
   }
@@ -143,6 +154,9 @@ pub fn Digits.used_words(self, count: Place) -> Place {
 
 // Returns the numbers of the pages that have a digit other than 0, highest first.
 pub fn Digits.used_page_numbers(self) -> List<Size> {
+  proved require @is_sound()
+  claim @has_no_other_pages(result, 0)
+
   var numbers = List<Size>(), count = @used_pages(max_pages)
   while count > 0 {
     decreases count
@@ -207,12 +221,20 @@ fn Digits.closed_page(self, number: PageNumber) -> read Page? {
 
 // Does for pages what `used_words` does for words.
 fn Digits.used_pages(self, count: Size) -> Size {
-  claim result <= count
+  proved require @is_sound()
+  claim result <= count and (result == 0 or @contents(result - 1).is_used())
+  claim @is_blank(result * page_size, count * page_size)
 
   start = @open_number * pages_per_region
   in_open = @open.used_pages(1, (count - start).clamp(0, pages_per_region))
   in_tree = @root.used_pages(@height, min(count, pages_under(@height)))
-  max(if in_open > 0 { start + in_open } else { min(count, Int(@first.is_used())) }, in_tree)
+  used = max(if in_open > 0 { start + in_open } else { min(count, Int(@first.is_used())) }, in_tree)
+  prove every number in used..count { not @contents(number).is_used() }
+  prove @is_blank(used * page_size, count * page_size) by {
+    unused_pages_are_blank(self, used, count)
+  }
+
+  used
 }
 
 // Opens another region, and puts the one that was open back in the tree.
@@ -354,11 +376,14 @@ fn Node.is_used(self) -> Bool {
 // in vain, so this follows at most two paths down.
 fn Node.used_pages(self, height: Height, count: Place) -> Place {
   require count <= pages_under(height)
-  claim result <= count
+  proved require @is_sound(height)
+  claim result <= count and (result == 0 or @contents(height, result - 1).is_used())
+  claim every number in result..count { not @contents(height, number).is_used() }
   decreases height
 
   if count == 0 { return 0 }
   if height == 0 {
+    proof if self is :shelf(shelf) { pages.highest_bit(bits_through(shelf.used, count - 1)) }
     return if self is :shelf(shelf) { bits_through(shelf.used, count - 1).bit_width() } else { 0 }
   }
 
@@ -370,10 +395,14 @@ fn Node.used_pages(self, height: Height, count: Place) -> Place {
       if has_bit(left, slot) { slot * span < count }
     }
 
+    invariant every number in 0..count {
+      has_bit(left, number / span) or not @contents(height, number).is_used()
+    }
+
     decreases left
 
     slot = left.bit_width() - 1
-    prove has_bit(left, slot)
+    proof pages.highest_bit(left)
     first = slot * span
     found = table.children[slot].used_pages(height - 1, min(count - first, span))
     if found > 0 { return first + found }
@@ -383,7 +412,11 @@ fn Node.used_pages(self, height: Height, count: Place) -> Place {
   0
 }
 
-fn bits_through(bits: u64, highest: Slot) -> u64 { bits & (u64.max_value() >> (63 - highest)) }
+fn bits_through(bits: u64, highest: Slot) -> u64 {
+  claim every at in 0..64 { has_bit(result, at) == (at <= highest and has_bit(bits, at)) }
+
+  bits & (u64.max_value() >> (63 - highest))
+}
 
 fn with_bit(bits: u64, at: Slot, is_set: Bool) -> u64 {
   claim every other in 0..64 {
@@ -400,6 +433,23 @@ pub spec fn Digits.cell(self, place: Int) -> Cell {
 
   if place < 0 { return Cell {} }
   @contents(place / page_size).cell(place % page_size)
+}
+
+// Whether every digit in start..end is 0.
+pub spec fn Digits.is_blank(self, start: Int, end: Int) -> Bool {
+  every place: Place {
+    if start <= place < end { @cell(place).digit == 0 }
+  }
+}
+
+// Whether the list, highest first, has every page from `lowest` up that has a digit other than 0.
+pub spec fn Digits.has_no_other_pages(self, numbers: [Size], lowest: Int) -> Bool {
+  (every at, number in numbers {
+    lowest <= number < max_pages and every earlier in 0..at { numbers[earlier] > number }
+  })
+    and every place: Place {
+      if place / page_size >= lowest and @cell(place).digit != 0 { numbers.has(place / page_size) }
+    }
 }
 
 // Whether every page's weight and every `used` bit is right, which the searches rely on.

@@ -102,10 +102,30 @@ pub inline fn Page.set(edit self, slot: Slot, cell: Cell) {
 // Looks at the lowest `count` words. Returns one more than the highest slot there whose digit isn't
 // 0, or 0 if there's no such slot.
 pub simd fn Page.width(self, count: Size) -> Size {
+  proved require @is_sound()
+  claim result <= min(count * word_size, page_size)
+  claim result == 0 or @cell(result - 1).digit != 0
+  claim every slot: Slot {
+    if result <= slot < count * word_size { @cell(slot).digit == 0 }
+  }
+
+  proof used_page_has_a_digit(self)
   if not @is_used() { return 0 }
   for word in reverse 0..min(count, @codes.size / word_size) {
+    invariant every slot: Slot {
+      if word * word_size <= slot < count * word_size { @cell(slot).digit == 0 }
+    }
+
     codes = @codes[word * word_size..(word + 1) * word_size]
     used = masks.bitmask_x64(k => u8.wrap(codes[k]) >= 32)
+    prove every k in 0..64 { has_bit(used, k) == (@cell(word * word_size + k).digit != 0) }
+    proof highest_bit(used)
+    prove every slot in word * word_size + used.bit_width()..(word + 1) * word_size {
+      @cell(slot).digit == 0
+    } by {
+      prove not has_bit(used, slot - word * word_size)
+    }
+
     if used != 0 { return word * word_size + used.bit_width() }
   }
 
@@ -200,4 +220,21 @@ spec fn Page.link_apart(self, slot: Slot) -> Place {
   words = @long_links else return 0
   links = words.value[slot / word_size] else return 0
   links.value[slot % word_size]
+}
+
+pub proof fn used_page_has_a_digit(page: Page) {
+  require page.is_sound()
+  claim page.is_used() == any slot: Slot { page.cell(slot).digit != 0 }
+
+  if page.codes.find_where(code => code >> 5 != 0) is some(slot) {
+    prove page.cell(slot).digit != 0
+    prove weight_of(page.codes) > 0
+  } else {
+    prove weight_of(page.codes) == 0
+  }
+}
+
+pub proof fn highest_bit(bits: u64) {
+  claim bits == 0 or has_bit(bits, bits.bit_width() - 1)
+  claim every at in bits.bit_width()..64 { not has_bit(bits, at) }
 }

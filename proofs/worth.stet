@@ -38,3 +38,14 @@ proof fn total_is_every_place(row: Digits) {
   zeros_are_worthless(row, row.extent(), max_words * word_size)
   worth_splits(row, 0, row.extent(), max_words * word_size)
 }
+
+proof fn unused_pages_are_blank(row: Digits, start: Int, end: Int) {
+  require row.is_sound(), every number in start..end { not row.contents(number).is_used() }
+  claim row.is_blank(start * page_size, end * page_size)
+
+  prove every place: Place {
+    if start <= place / page_size < end { row.cell(place).digit == 0 }
+  } by {
+    pages.used_page_has_a_digit(row.contents(place / page_size))
+  }
+}
