@@ -17,7 +17,7 @@ pub module
 
 must only panic explicitly
 
-part quick
+part proofs/words, quick
 
 import big
 import ./digits { Digits }
@@ -78,7 +78,7 @@ pub type Counter { digits: Digits }
 // Counters are equal if their values are, whatever their digits.
 Counter is Equal {
   fn equals(self, other: Self) -> Bool {
-    tested claim result == (@sum() == other.sum())
+    claim result == (@sum() == other.sum())
 
     @compare(other) == 0
   }
@@ -125,25 +125,31 @@ pub fn Counter.width(self) -> Int {
     if place >= result { @digit(place) == 0 }
   }
 
-  @digits.width()
+  claim @sum().abs() < 1 << (result + 1)
+
+  width = @digits.width()
+  proof total_is_within_width(@digits, width)
+  width
 }
 
 // Returns -1, 0 or 1. It usually reads only the two highest digits, but it goes on down for as
 // long as they nearly cancel.
 pub fn Counter.sign(self) -> Int {
-  tested claim result == sign_of(@sum())
+  claim result == sign_of(@sum())
 
   width = @width()
+  proof total_is_within_width(@digits, width)
   if width == 0 { return 0 }
 
   // The digits below the top two are worth less than 2 in the lower one's place.
   lead = 2 * @digit(width - 1) + if width > 1 { @digit(width - 2) } else { 0 }
+  proof if width > 1 and lead.abs() >= 2 { top_digits_decide(@digits, width) }
   if lead.abs() >= 2 { Int(lead.sign()) } else { compare_rows(@digits, Digits.new()) }
 }
 
 // Returns -1, 0 or 1, as this counter's value is less than, equal to or greater than the other's.
 pub fn Counter.compare(self, other: Counter) -> Int {
-  tested claim result == sign_of(@sum() - other.sum())
+  claim result == sign_of(@sum() - other.sum())
 
   compare_rows(@digits, other.digits)
 }
@@ -151,7 +157,7 @@ pub fn Counter.compare(self, other: Counter) -> Int {
 // Returns the value as an ordinary integer. This is where the long carries are made, on a copy. It
 // takes memory in proportion to the value's length, so check `width` first if that could be huge.
 pub fn Counter.value(self) -> big.Integer {
-  tested claim result.value() == @sum()
+  claim result.value() == @sum()
 
   is_negative = @sign() < 0
   big.Integer.from_sign_and_magnitude(is_negative, magnitude(@digits, is_negative))
@@ -188,44 +194,76 @@ const word_base: i128 = 1 << pages.word_size
 // so far is 4 or more, all the lower places together can't undo it.
 fn compare_rows(a: Digits, b: Digits) -> Int {
   proved require a.is_sound() and b.is_sound()
+  claim result == sign_of(a.total() - b.total())
 
   var difference: i128 = 0, words_left = digits.max_words, may_be_in_gap = true
   while words_left > 0 and -4 < difference < 4 {
+    invariant difference == from_word(a, words_left) - from_word(b, words_left)
     decreases words_left
 
     if difference == 0 and may_be_in_gap {
-      words_left = max(a.used_words(words_left), b.used_words(words_left))
+      used = max(a.used_words(words_left), b.used_words(words_left))
+      proof blank_words_scale(a, used, words_left)
+      proof blank_words_scale(b, used, words_left)
+      words_left = used
       if words_left == 0 { break }
     }
 
     words_left -= 1
+    proof one_more_word(a, words_left)
+    proof one_more_word(b, words_left)
     (ours, theirs) = (a.word_value(words_left), b.word_value(words_left))
     difference = difference * word_base + ours - theirs
     may_be_in_gap = ours == 0 and theirs == 0
   }
 
+  proof upper_words_decide(a, b, words_left)
   Int(difference.sign())
 }
 
 // A word makes one 64-bit limb and a carry. Limbs of 0 are only stored once a higher one needs
 // them, so digits that cancel take no memory, however high up they are.
 fn magnitude(row: Digits, is_negative: Bool) -> big.Nat {
+  spec sign = if is_negative { -1 } else { 1 }
+
   proved require row.is_sound()
+  claim result.value() == sign * row.total()
 
   var unread = row.used_page_numbers(), limbs = List<u64>(), number = 0, pending: i128 = 0
   limbs.reserve_exact(unread.size * pages.words_per_page + 1)
   while pending != 0 or not unread.is_empty() {
+    invariant limbs.size <= number and -8 <= pending <= 8
+    invariant row.has_no_other_pages(unread, number / pages.words_per_page)
+    invariant sign * row.total()
+      == big.limbs_value(limbs) + (1 << (64 * number)) * (pending + sign * from_word(row, number))
+
     if unread.last() is some(page) {
-      if pending == 0 { number = max(number, page * pages.words_per_page) }
+      if pending == 0 {
+        next = max(number, page * pages.words_per_page)
+        proof blank_words_scale(row, number, next)
+        proof shift_of_sum(64 * number, 64 * (next - number))
+        number = next
+      }
+
       if number == (page + 1) * pages.words_per_page - 1 { _ = unread.pop() }
     }
 
+    prove row.has_no_other_pages(unread, (number + 1) / pages.words_per_page)
+    prove sign * row.total()
+      == big.limbs_value(limbs) + (1 << (64 * number)) * (pending + sign * from_word(row, number))
+    proof one_more_word(row, number)
     pending += if is_negative { -row.word_value(number) } else { row.word_value(number) }
-    put_limb(edit limbs, number, u64.wrap(pending))
+    spec rest = pending + sign * word_base * from_word(row, number + 1)
+    prove sign * row.total() == big.limbs_value(limbs) + (1 << (64 * number)) * rest
+    limb = u64.wrap(pending)
+    put_limb(edit limbs, number, limb)
     pending >>= pages.word_size
+    prove rest == limb + word_base * (pending + sign * from_word(row, number + 1))
+    proof shift_of_sum(64 * number, 64)
     number += 1
   }
 
+  proof blank_words_scale(row, number, max(number, digits.max_words))
   big.Nat { limbs }
 }
 
@@ -375,16 +413,5 @@ spec fn same_below(before: Digits, after: Digits, limit: Int) -> Bool {
 spec fn records(earlier: Draft, later: Draft, before: Digits, after: Digits) -> Bool {
   every place: Place {
     later.lists(place) or (not earlier.lists(place) and after.cell(place) == before.cell(place))
-  }
-}
-
-proof fn limb_place_is_shift(at: Int) {
-  require at >= 0
-  claim big.place_value(2 * at) == 1 << (64 * at)
-  decreases at
-
-  if at > 0 {
-    limb_place_is_shift(at - 1)
-    shift_of_sum(64 * (at - 1), 64)
   }
 }

@@ -46,7 +46,9 @@ pub fn Digits.new() -> Digits {
   claim every place: Place { result.cell(place) == Cell {} }
   claim result.is_sound() and result.total() == 0
 
-  Digits { first: Page.new(), open: :absent, open_number: 0, root: :absent, height: 1 }
+  blank = Digits { first: Page.new(), open: :absent, open_number: 0, root: :absent, height: 1 }
+  proof zeros_are_worthless(blank, 0, max_words * word_size)
+  blank
 }
 
 pub inline fn Digits.get(self, place: Place) -> Cell {
@@ -80,7 +82,6 @@ pub fn Digits.set(edit self, place: Place, cell: Cell) {
     @open.set(number % pages_per_region, place % page_size, cell)
   }
 
-  proof total_is_every_place(old self)
   proof one_digit_changed(old self, self, place, 0, max_words * word_size)
 }
 
@@ -170,10 +171,24 @@ pub fn Digits.used_page_numbers(self) -> List<Size> {
 
 // Returns the number that one word's digits make by themselves.
 pub fn Digits.word_value(self, number: Place) -> i128 {
+  spec start = number * word_size
+
+  proved require @is_sound()
+  claim result == if number < max_words { @worth(start, start + word_size) } else { 0 }
   claim -(1 << 66) < result < 1 << 66
 
   if number >= max_words { return 0 }
-  page = @page(number / words_per_page) else return 0
+  page = @page(number / words_per_page) else {
+    proof zeros_are_worthless(self, start, start + word_size)
+    return 0
+  }
+
+  proof worth_on_one_page(
+    self,
+    number / words_per_page,
+    start % page_size,
+    start % page_size + word_size,
+  )
   page.word_value(number % words_per_page)
 }
 
@@ -492,20 +507,11 @@ pub spec fn Digits.worth(self, start: Int, end: Int) -> Int {
   if start >= end { 0 } else { @cell(start).digit + 2 * @worth(start + 1, end) }
 }
 
-// The number that all the digits make. If they're all on the first page, it reads no further, so
-// that a test can work it out.
+// The number that all the digits make.
 pub spec fn Digits.total(self) -> Int {
   opaque
 
-  @worth(0, @extent())
-}
-
-spec fn Digits.extent(self) -> Int {
-  if @open is :absent and @root is :absent {
-    min(@first.codes.size, page_size)
-  } else {
-    max_words * word_size
-  }
+  @worth(0, max_words * word_size)
 }
 
 pub spec fn Digits.contents(self, number: Int) -> Page {

@@ -1,5 +1,7 @@
 // Stores the digits and links of 4,096 neighboring places, in a byte each.
 
+part proofs/bits
+
 import masks
 
 pub const page_size = 4096
@@ -134,12 +136,21 @@ pub simd fn Page.width(self, count: Size) -> Size {
 
 // Returns the number that one word's digits make by themselves.
 pub simd fn Page.word_value(self, word: Word) -> i128 {
-  codes = @codes.slice(word * word_size, (word + 1) * word_size) else return 0
+  spec start = word * word_size
+
+  proved require @is_sound()
+  claim result == @worth(start, start + word_size)
+
+  codes = @codes.slice(word * word_size, (word + 1) * word_size) else {
+    proof masks_make_worth(self, start, start + word_size, 0, 0, 0)
+    return 0
+  }
 
   // A digit's three bits are worth 1, 2 and -4.
   ones = masks.bitmask_x64(k => (codes[k] & 32) != 0)
   twos = masks.bitmask_x64(k => (codes[k] & 64) != 0)
   signs = masks.bitmask_x64(k => codes[k] < 0)
+  proof masks_make_worth(self, start, start + word_size, ones, twos, signs)
   i128(ones) + 2 * i128(twos) - 4 * i128(signs)
 }
 
@@ -207,6 +218,14 @@ spec fn Page.has_link_apart(self, slot: Slot) -> Bool {
   @long_links is some(words) and words.value[slot / word_size] is not none
 }
 
+// For claims: the number that the digits in start..end make by themselves.
+pub spec fn Page.worth(self, start: Int, end: Int) -> Int {
+  require 0 <= start, end <= page_size
+  decreases end - start
+
+  if start >= end { 0 } else { @cell(start).digit + 2 * @worth(start + 1, end) }
+}
+
 // For claims: what's stored for a slot.
 pub spec fn Page.cell(self, slot: Slot) -> Cell {
   code = @codes.get(slot) else return Cell {}
@@ -220,21 +239,4 @@ spec fn Page.link_apart(self, slot: Slot) -> Place {
   words = @long_links else return 0
   links = words.value[slot / word_size] else return 0
   links.value[slot % word_size]
-}
-
-pub proof fn used_page_has_a_digit(page: Page) {
-  require page.is_sound()
-  claim page.is_used() == any slot: Slot { page.cell(slot).digit != 0 }
-
-  if page.codes.find_where(code => code >> 5 != 0) is some(slot) {
-    prove page.cell(slot).digit != 0
-    prove weight_of(page.codes) > 0
-  } else {
-    prove weight_of(page.codes) == 0
-  }
-}
-
-pub proof fn highest_bit(bits: u64) {
-  claim bits == 0 or has_bit(bits, bits.bit_width() - 1)
-  claim every at in bits.bit_width()..64 { not has_bit(bits, at) }
 }

@@ -1,7 +1,7 @@
 // Facts about the number that some digits make.
 part of digits
 
-proof fn zeros_are_worthless(row: Digits, start: Int, end: Int) {
+pub proof fn zeros_are_worthless(row: Digits, start: Int, end: Int) {
   require every place in start..end { row.cell(place).digit == 0 }
   claim row.worth(start, end) == 0
   decreases end - start
@@ -23,20 +23,13 @@ proof fn one_digit_changed(before: Digits, after: Digits, place: Int, start: Int
   if start < end { one_digit_changed(before, after, place, start + 1, end) }
 }
 
-proof fn worth_splits(row: Digits, start: Int, middle: Int, end: Int) {
+pub proof fn worth_splits(row: Digits, start: Int, middle: Int, end: Int) {
   require start <= middle <= end
   claim row.worth(start, end)
     == row.worth(start, middle) + (1 << (middle - start)) * row.worth(middle, end)
   decreases middle - start
 
   if start < middle { worth_splits(row, start + 1, middle, end) }
-}
-
-proof fn total_is_every_place(row: Digits) {
-  claim row.total() == row.worth(0, max_words * word_size)
-
-  zeros_are_worthless(row, row.extent(), max_words * word_size)
-  worth_splits(row, 0, row.extent(), max_words * word_size)
 }
 
 proof fn unused_pages_are_blank(row: Digits, start: Int, end: Int) {
@@ -48,4 +41,21 @@ proof fn unused_pages_are_blank(row: Digits, start: Int, end: Int) {
   } by {
     pages.used_page_has_a_digit(row.contents(place / page_size))
   }
+}
+
+pub proof fn worth_is_bounded(row: Digits, start: Int, end: Int) {
+  require start <= end
+  claim row.worth(start, end).abs() <= 2 * (1 << (end - start)) - 2
+  decreases end - start
+
+  if start < end { worth_is_bounded(row, start + 1, end) }
+}
+
+proof fn worth_on_one_page(row: Digits, number: Int, start: Int, end: Int) {
+  require 0 <= number, 0 <= start <= end <= page_size
+  claim row.worth(number * page_size + start, number * page_size + end)
+    == row.contents(number).worth(start, end)
+  decreases end - start
+
+  if start < end { worth_on_one_page(row, number, start + 1, end) }
 }
