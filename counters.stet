@@ -17,7 +17,7 @@ pub module
 
 must only panic explicitly
 
-part proofs/words, quick
+part plan, proofs/laws, proofs/runs, proofs/words, quick
 
 import big
 import ./digits { Digits }
@@ -45,7 +45,8 @@ pub type Update { writes: Writes }
 type Writes = one([Rewrite; 1]) | two([Rewrite; 2]) | three([Rewrite; 3]) | four([Rewrite; 4])
 
 // A record that's still being written.
-type Draft { slots: [Rewrite; max_rewrites], size: Size } where size <= max_rewrites
+type Draft { slots: [Rewrite; max_rewrites], size: Size, plan: ProofOnly<Plan> }
+  where size <= max_rewrites
 
 // Returns every write that the update made, in order. A place that it wrote twice is there twice.
 pub inline fn Update.rewrites(self) -> [Rewrite] {
@@ -67,10 +68,6 @@ pub spec fn Update.covers(self, before: Counter, after: Counter) -> Bool {
 }
 
 spec fn Update.lists(self, place: Int) -> Bool { @rewrites().any(each => each.place == place) }
-
-spec fn Draft.lists(self, place: Int) -> Bool {
-  any at in 0..@size { @slots[at].place == place }
-}
 
 pub type Counter { digits: Digits }
   claim @digits.is_sound()
@@ -287,17 +284,18 @@ type Step = i8 where it == 1 or it == -1
 // Makes any update, a cell at a time. Most take the faster way in quick.stet.
 fn update_anywhere(edit row: Digits, place: Size, step: Step) -> Update {
   proved require row.is_sound()
-  claim row.is_sound()
-  claim row.total() == (old row).total() + step * (1 << place)
-  claim every other: Place {
-    result.lists(other) or row.cell(other) == (old row).cell(other)
-  }
+  claim row.is_sound() and result.follows_plan(old row, row, place, step)
 
   // It finds its repair without a search.
   claim Digits.set.calls.size <= max_rewrites
   claim Digits.get.calls.size <= 3 and Digits.digit.calls.size <= 4
 
-  var record = Draft { slots: [Rewrite { place: 0, before: 0, after: 0 }; max_rewrites], size: 0 }
+  var record = Draft {
+    slots: [Rewrite { place: 0, before: 0, after: 0 }; max_rewrites],
+    size: 0,
+    plan: proof_only(:start(row)),
+  }
+
   before = row.digit(place)
   match before * step {
     // 0 + 1 is 1, which would join the run above to whatever is below.
@@ -325,7 +323,14 @@ fn update_anywhere(edit row: Digits, place: Size, step: Step) -> Update {
   record.finish()
 }
 
+// Whether the store and the record both have just the writes that the plan has so far.
+spec fn Draft.tracks(self, row: Digits) -> Bool {
+  row.is_sound() and @plan.is_stored_in(row) and @plan.is_recorded_in(@slots[..@size])
+}
+
 fn Draft.finish(self) -> Update {
+  claim result.rewrites() == @slots[..@size]
+
   [a, b, c, d] = @slots
   match @size {
     1 => Update { writes: :one([a]) }
@@ -338,11 +343,9 @@ fn Draft.finish(self) -> Update {
 
 // Repairs the 2 at the end of the run that starts just above this place, if there's such a run.
 fn repair_above(edit row: Digits, place: Place, step: Step, edit record: Draft) {
-  proved require row.is_sound() and record.size <= max_rewrites - 2
-  claim row.is_sound()
-  claim same_below(old row, row, place + 1)
-  claim row.total() == (old row).total()
-  claim record.size <= old record.size + 2 and records(old record, record, old row, row)
+  proved require record.tracks(row) and record.size <= max_rewrites - 2
+  claim record.tracks(row) and old record.size <= record.size <= old record.size + 2
+  claim identical(record.plan, (old record.plan).repair_above(place, step))
 
   start = climb(place, 1)
   above = row.get(start)
@@ -354,12 +357,10 @@ fn repair_above(edit row: Digits, place: Place, step: Step, edit record: Draft) 
 
 // Clears a digit, and adds one to the next.
 fn carry(edit row: Digits, place: Place, before: Digit, step: Step, edit record: Draft) {
-  proved require row.is_sound() and record.size <= max_rewrites - 2
-  claim row.is_sound()
-  claim row.cell(place).digit == 0
-  claim same_below(old row, row, place)
-  claim row.total() == (old row).total() + (2 * step - (old row).cell(place).digit) * (1 << place)
-  claim record.size == old record.size + 2 and records(old record, record, old row, row)
+  proved require record.tracks(row) and record.size <= max_rewrites - 2
+  proved require before == record.plan.digit(place)
+  claim record.tracks(row) and record.size == old record.size + 2
+  claim identical(record.plan, (old record.plan).carry(place, step))
 
   write(edit row, Rewrite { place, before, after: 0 }, 0, edit record)
   bump(edit row, climb(place, 1), step, edit record)
@@ -367,11 +368,9 @@ fn carry(edit row: Digits, place: Place, before: Digit, step: Step, edit record:
 
 // Adds one to a digit that has room for it. A new 1 joins any run above it, and so shares its end.
 fn bump(edit row: Digits, place: Place, step: Step, edit record: Draft) {
-  proved require row.is_sound() and record.size < max_rewrites
-  claim row.is_sound()
-  claim same_below(old row, row, place)
-  claim row.total() == (old row).total() + step * (1 << place)
-  claim record.size == old record.size + 1 and records(old record, record, old row, row)
+  proved require record.tracks(row) and record.size < max_rewrites
+  claim record.tracks(row) and record.size == old record.size + 1
+  claim identical(record.plan, (old record.plan).bump(place, step))
 
   before = row.digit(place)
   if before == 2 * step { panic("every carry has room") }
@@ -381,37 +380,19 @@ fn bump(edit row: Digits, place: Place, step: Step, edit record: Draft) {
 
 // Every write of `update_anywhere` comes through here, so the record can't miss one.
 fn write(edit row: Digits, rewrite: Rewrite, link: Place, edit record: Draft) {
-  proved require row.is_sound()
-  proved require record.size < max_rewrites
-  claim row.is_sound()
-  claim row.cell(rewrite.place) == Cell { digit: rewrite.after, link }
-  claim every other: Place {
-    other == rewrite.place or row.cell(other) == (old row).cell(other)
-  }
-
-  claim row.total()
-    == (old row).total()
-      + (rewrite.after - (old row).cell(rewrite.place).digit) * (1 << rewrite.place)
-  claim record.size == old record.size + 1 and records(old record, record, old row, row)
+  proved require record.tracks(row) and record.size < max_rewrites
+  proved require rewrite.before == record.plan.digit(rewrite.place)
+  claim record.tracks(row) and record.size == old record.size + 1
+  claim identical(record.plan, (old record.plan).write(rewrite.place, rewrite.after, link))
 
   row.set(rewrite.place, Cell { digit: rewrite.after, link })
   record.slots[record.size] = rewrite
   record.size += 1
+  record.plan = proof_only(record.plan.write(rewrite.place, rewrite.after, link))
 }
 
 // An exponent is at most 2^56, and it takes more updates than could ever be made for their carries
 // to climb from there to 2^63.
 fn climb(place: Place, distance: Place) -> Place {
   place.checked_add(distance) else panic("carries stay far below the highest place")
-}
-
-spec fn same_below(before: Digits, after: Digits, limit: Int) -> Bool {
-  every place in 0..limit { after.cell(place) == before.cell(place) }
-}
-
-// A step of an update keeps what was recorded, and adds every place that it changes.
-spec fn records(earlier: Draft, later: Draft, before: Digits, after: Digits) -> Bool {
-  every place: Place {
-    later.lists(place) or (not earlier.lists(place) and after.cell(place) == before.cell(place))
-  }
 }

@@ -72,7 +72,6 @@ pub fn Digits.set(edit self, place: Place, cell: Cell) {
   claim @is_sound()
   claim @cell(place) == cell
   claim every other: Place { other == place or @cell(other) == (old self).cell(other) }
-  claim @total() == (old self).total() + (cell.digit - (old self).cell(place).digit) * (1 << place)
 
   number = place / page_size
   if number == 0 {
@@ -81,8 +80,6 @@ pub fn Digits.set(edit self, place: Place, cell: Cell) {
     if number / pages_per_region != @open_number { @turn_to(number / pages_per_region) }
     @open.set(number % pages_per_region, place % page_size, cell)
   }
-
-  proof one_digit_changed(old self, self, place, 0, max_words * word_size)
 }
 
 // Returns the page that has this place, if it's quick to reach and writing to it needs no change

@@ -23,7 +23,12 @@ inline fn update(edit row: Digits, place: Size, step: Step) -> Update {
   }
 
   prove identical(row, old row)
-  update_anywhere(edit row, place, step)
+  record = update_anywhere(edit row, place, step)
+  proof if Plan.start(old row).is_in_order(0) {
+    planned_update_is_right(old row, row, place, step, record)
+  }
+
+  record
 }
 
 // Returns none, and changes nothing, if the update needs the general code.

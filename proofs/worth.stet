@@ -9,20 +9,6 @@ pub proof fn zeros_are_worthless(row: Digits, start: Int, end: Int) {
   if start < end { zeros_are_worthless(row, start + 1, end) }
 }
 
-proof fn one_digit_changed(before: Digits, after: Digits, place: Int, start: Int, end: Int) {
-  require every other in start..end { other == place or after.cell(other) == before.cell(other) }
-  claim after.worth(start, end) - before.worth(start, end)
-    == if start <= place < end {
-      (after.cell(place).digit - before.cell(place).digit) * (1 << (place - start))
-    } else {
-      0
-    }
-
-  decreases end - start
-
-  if start < end { one_digit_changed(before, after, place, start + 1, end) }
-}
-
 pub proof fn worth_splits(row: Digits, start: Int, middle: Int, end: Int) {
   require start <= middle <= end
   claim row.worth(start, end)

@@ -1,0 +1,116 @@
+// Proves what an update does to the sum and the digits, given that it follows the plan.
+part of counters
+
+proof fn planned_update_is_right(
+  before: Digits,
+  after: Digits,
+  place: Size,
+  step: Step,
+  record: Update,
+) {
+  require Plan.start(before).is_in_order(0), record.follows_plan(before, after, place, step)
+  claim Plan.start(after).is_in_order(0)
+  claim after.total() == before.total() + step * (1 << place)
+  claim every other: Place {
+    record.lists(other) or after.cell(other) == before.cell(other)
+  }
+
+  plan = Plan.start(before).update(place, step)
+  update_keeps_order(:start(before), place, step)
+  order_holds_above(plan, :start(after), 0, 0)
+  update_gains_its_power(before, place, step)
+  total_has_gain(plan, record.rewrites())
+  stored_worth(plan, after, 0)
+  record_has_every_change(plan, record.rewrites())
+}
+
+spec fn Plan.origin(self) -> Digits {
+  match self {
+    :start(row) => row
+    :then(earlier, _) => earlier.origin()
+  }
+}
+
+// How much the writes add to the value.
+spec fn Plan.gain(self) -> Int {
+  :then(earlier, write) = self else return 0
+  earlier.gain() + (write.after - earlier.digit(write.place)) * (1 << max(write.place, 0))
+}
+
+// The number that the digits make, from this place up.
+spec fn Plan.worth(self, start: Int) -> Int {
+  decreases no_end - start
+
+  if start >= no_end { 0 } else { @digit(start) + 2 * @worth(start + 1) }
+}
+
+proof fn update_gains_its_power(row: Digits, place: Size, step: Step) {
+  spec plan = Plan.start(row)
+
+  claim plan.update(place, step).gain() == step * (1 << place)
+  claim identical(plan.update(place, step).origin(), row)
+
+  repair_gains_nothing(plan, place, step)
+  repair_gains_nothing(plan.bump(place + 1, step), place, step)
+  carry_gain(plan.repair_above(place, step), place, step)
+}
+
+proof fn repair_gains_nothing(plan: Plan, place: Size, step: Step) {
+  spec after = plan.repair_above(place, step)
+
+  claim after.gain() == plan.gain() and after.digit(place) == plan.digit(place)
+  claim identical(after.origin(), plan.origin())
+
+  carry_gain(plan, place + 1 + plan.link(place + 1), step)
+}
+
+proof fn carry_gain(plan: Plan, place: Int, step: Step) {
+  require place >= 0
+  claim plan.carry(place, step).gain()
+    == plan.gain() + (2 * step - plan.digit(place)) * (1 << place)
+  claim identical(plan.carry(place, step).origin(), plan.origin())
+}
+
+proof fn total_has_gain(plan: Plan, record: [Rewrite]) {
+  require plan.is_recorded_in(record)
+  claim plan.worth(0) == plan.origin().total() + plan.gain()
+
+  if plan is :then(earlier, write) {
+    total_has_gain(earlier, record[..record.size - 1])
+    one_write_changes_worth(earlier, write, 0)
+  } else {
+    stored_worth(plan, plan.origin(), 0)
+  }
+}
+
+proof fn one_write_changes_worth(plan: Plan, write: Write, start: Int) {
+  claim Plan.then(plan, write).worth(start) - plan.worth(start)
+    == if start <= write.place < no_end {
+      (write.after - plan.digit(write.place)) * (1 << (write.place - start))
+    } else {
+      0
+    }
+
+  decreases no_end - start
+
+  if start < no_end { one_write_changes_worth(plan, write, start + 1) }
+}
+
+proof fn stored_worth(plan: Plan, row: Digits, start: Int) {
+  require start >= 0, plan.is_stored_in(row)
+  claim plan.worth(start) == row.worth(start, no_end)
+  decreases no_end - start
+
+  if start < no_end { stored_worth(plan, row, start + 1) }
+}
+
+proof fn record_has_every_change(plan: Plan, record: [Rewrite]) {
+  require plan.is_recorded_in(record)
+  claim every place: Place {
+    record.any(each => each.place == place)
+      or (plan.digit(place) == plan.origin().cell(place).digit
+        and plan.link(place) == plan.origin().cell(place).link)
+  }
+
+  if plan is :then(earlier, _) { record_has_every_change(earlier, record[..record.size - 1]) }
+}
