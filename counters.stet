@@ -17,7 +17,7 @@ pub module
 
 must only panic explicitly
 
-part plan, proofs/laws, proofs/runs, proofs/words, quick
+part plan, proofs/laws, proofs/runs, proofs/window, proofs/words, quick
 
 import big
 import ./digits { Digits }
@@ -70,7 +70,7 @@ pub spec fn Update.covers(self, before: Counter, after: Counter) -> Bool {
 spec fn Update.lists(self, place: Int) -> Bool { @rewrites().any(each => each.place == place) }
 
 pub type Counter { digits: Digits }
-  claim @digits.is_sound()
+  claim @digits.is_sound() and Plan.start(@digits).is_in_order(0)
 
 // Counters are equal if their values are, whatever their digits.
 Counter is Equal {
@@ -97,18 +97,22 @@ pub fn Counter.new() -> Counter {
 
 // Adds 2^exponent.
 pub inline fn Counter.add_power(edit self, exponent: Size) -> ignorable Update {
-  tested claim @sum() == (old self).sum() + (1 << exponent)
-  tested claim result.covers(old self, self)
+  claim @sum() == (old self).sum() + (1 << exponent)
+  claim result.covers(old self, self)
 
-  update(edit @digits, exponent, 1)
+  record = update(edit @digits, exponent, 1)
+  proof planned_update_is_right(old @digits, @digits, exponent, 1, record)
+  record
 }
 
 // Subtracts 2^exponent. The value may go below 0.
 pub inline fn Counter.subtract_power(edit self, exponent: Size) -> ignorable Update {
-  tested claim @sum() == (old self).sum() - (1 << exponent)
-  tested claim result.covers(old self, self)
+  claim @sum() == (old self).sum() - (1 << exponent)
+  claim result.covers(old self, self)
 
-  update(edit @digits, exponent, -1)
+  record = update(edit @digits, exponent, -1)
+  proof planned_update_is_right(old @digits, @digits, exponent, -1, record)
+  record
 }
 
 // Returns the digit as it's stored, which depends on the order of the updates as well as their sum.

@@ -199,7 +199,7 @@ pub spec fn Page.is_sound(self) -> Bool {
     and @codes.size % growth == 0
     and @weight == weight_of(@codes)
     and every slot in 0..@codes.size {
-      if (@codes[slot] & 31) == long_link { @has_link_apart(slot) }
+      if (@codes[slot] & 31) == long_link { @link_apart(slot) >= long_link }
     }
 }
 

@@ -1,5 +1,5 @@
 // Laws about several calls, in terms of what a caller can see. This file is only here for its
-// claims, and the package's users can't import it. They're tested until quick.stet has been proved.
+// claims, and the package's users can't import it.
 import big
 import ./counters { Counter, Place, Update }
 
@@ -11,8 +11,8 @@ spec fn amount(change: Change) -> Int {
 
 // Whatever came before, the digits that a caller can see change are among four that it's told of.
 pub fn apply(edit counter: Counter, change: Change) -> Update {
-  tested claim counter.sum() == (old counter).sum() + amount(change)
-  tested claim every place: Place {
+  claim counter.sum() == (old counter).sum() + amount(change)
+  claim every place: Place {
     counter.digit(place) == (old counter).digit(place) or any at in 0..4 {
       result.rewrites().get(at) is some(each) and each.place == place
     }
@@ -26,7 +26,7 @@ pub fn apply(edit counter: Counter, change: Change) -> Update {
 }
 
 fn counter_of(changes: [Change]) -> Counter {
-  tested claim result.sum() == changes.sum(change => amount(change))
+  claim result.sum() == changes.sum(change => amount(change))
 
   var counter = Counter.new()
   for change in changes { _ = apply(edit counter, change) }
@@ -36,14 +36,14 @@ fn counter_of(changes: [Change]) -> Counter {
 
 // No update is ever lost or counted twice.
 pub fn value_of(changes: [Change]) -> big.Integer {
-  tested claim result.value() == changes.sum(change => amount(change))
+  claim result.value() == changes.sum(change => amount(change))
 
   counter_of(changes).value()
 }
 
 // Two counters are equal exactly when their updates add up to the same number.
 pub fn end_up_equal(a: [Change], b: [Change]) -> Bool {
-  tested claim result == (a.sum(change => amount(change)) == b.sum(change => amount(change)))
+  claim result == (a.sum(change => amount(change)) == b.sum(change => amount(change)))
 
   counter_of(a) == counter_of(b)
 }

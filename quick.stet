@@ -6,8 +6,8 @@
 part of counters
 
 inline fn update(edit row: Digits, place: Size, step: Step) -> Update {
-  proved require row.is_sound()
-  claim row.is_sound()
+  proved require row.is_sound() and Plan.start(row).is_in_order(0)
+  claim row.is_sound() and result.follows_plan(old row, row, place, step)
   claim terminates
   claim never uses Digits.used_pages
   claim never uses Page.width
@@ -16,43 +16,68 @@ inline fn update(edit row: Digits, place: Size, step: Step) -> Update {
   spec number = place / page_size
   proof if row.is_open(number) { digits.page_is_lent(row, number) }
   if edit row.ready_page(place) is some(page)
-      and update_page(edit page, place, step) is some(record) {
+      and update_page(edit page, place, step, proof_only(old row)) is some(record) {
+    spec written = page
     if not page.is_used() and place >= page_size { row.mark_blank(place) }
     proof digits.page_is_returned(old row, row, number)
+    proof digits.page_is_lent(row, number)
+    prove identical(row.contents(number), written)
+    proof one_page_is_enough(Plan.start(old row).update(place, step), old row, row, number)
     return record
   }
 
   prove identical(row, old row)
-  record = update_anywhere(edit row, place, step)
-  proof if Plan.start(old row).is_in_order(0) {
-    planned_update_is_right(old row, row, place, step, record)
-  }
-
-  record
+  update_anywhere(edit row, place, step)
 }
 
 // Returns none, and changes nothing, if the update needs the general code.
-inline fn update_page(edit page: Page, place: Size, step: Step) -> Update? {
-  proved require page.is_sound()
+inline fn update_page(edit page: Page, place: Size, step: Step, row: ProofOnly<Digits>) -> Update? {
+  spec planned = Plan.start(row).update(place, step)
+
+  proved require page.is_sound() and identical(page, row.contents(place / page_size))
+  proved require Plan.start(row).is_in_order(0)
   claim page.is_sound()
-  claim if result is none { identical(page, old page) }
+  claim if result is some(record) {
+    planned.is_recorded_in(record.rewrites()) and planned.is_on_page(page, place / page_size, row)
+  } else {
+    identical(page, old page)
+  }
+
   claim never allocates
   claim never frees
 
   slot = place % page_size
   if slot + headroom > page.codes.size { return none }
-  var gain = 0
-  record = try update_codes(edit page.codes[slot..slot + headroom], edit gain, place, step)
+  var gain = 0, plan: ProofOnly<Plan> = proof_only(:start(row))
+  proof window_shows_row(row, place, step)
+  record =
+    try update_codes(edit page.codes[slot..slot + headroom], edit gain, edit plan, place, step)
+  proof window_keeps_weight((old page).codes, page.codes, slot, gain)
   page.add_weight(gain)
+  proof window_is_enough(plan, row, page, place)
   record
 }
 
 // Here and below, `codes` starts at `place`, and `gain` is what the writes add to the page's
 // weight.
-inline fn update_codes(edit codes: [Code], edit gain: Int, place: Size, step: Step) -> Update? {
-  proved require codes.size == headroom
+inline fn update_codes(
+  edit codes: [Code],
+  edit gain: Int,
+  edit plan: ProofOnly<Plan>,
+  place: Size,
+  step: Step,
+) -> Update? {
+  proved require codes.size == headroom and plan is :start(_)
+  proved require plan.is_shown_in(codes, place) and has_room(codes, step)
   claim keeps_page_sound(old codes, codes, gain - old gain)
-  claim if result is none { codes == old codes }
+  claim if result is some(record) {
+    identical(plan, (old plan).update(place, step))
+      and plan.is_recorded_in(record.rewrites())
+      and plan.is_shown_in(codes, place)
+      and identical(plan.origin(), (old plan).origin())
+  } else {
+    codes == old codes
+  }
 
   before = digit_of(codes[0])
   above = digit_of(codes[1])
@@ -62,46 +87,46 @@ inline fn update_codes(edit codes: [Code], edit gain: Int, place: Size, step: St
   if before * step <= 0 {
     // One test of both halves is easier to predict than one of each.
     if (before | (codes[end] ^ two)) != 0 or above * step <= 0 {
-      own = write_code(edit codes, edit gain, place, 0, before, step)
+      own = write_code(edit codes, edit gain, edit plan, place, 0, before, step)
       return Update { writes: :one([own]) }
     }
 
     _ = try short_link(codes[end + 2])
-    cleared = write_code(edit codes, edit gain, place, end, 2 * step, -2 * step)
-    repaired = bump_code(edit codes, edit gain, place, end + 1, step)
-    own = write_code(edit codes, edit gain, place, 0, 0, step)
+    cleared = write_code(edit codes, edit gain, edit plan, place, end, 2 * step, -2 * step)
+    repaired = bump_code(edit codes, edit gain, edit plan, place, end + 1, step)
+    own = write_code(edit codes, edit gain, edit plan, place, 0, 0, step)
     return Update { writes: :three([cleared, repaired, own]) }
   }
 
   next_end = 2 + try short_link(codes[2])
   if before == step {
     if codes[end] != two or above * step <= 0 {
-      own = write_code(edit codes, edit gain, place, 0, step, -step)
-      carried = bump_code(edit codes, edit gain, place, 1, step)
+      own = write_code(edit codes, edit gain, edit plan, place, 0, step, -step)
+      carried = bump_code(edit codes, edit gain, edit plan, place, 1, step)
       return Update { writes: :two([own, carried]) }
     }
 
     _ = try short_link(codes[end + 2])
-    cleared = write_code(edit codes, edit gain, place, end, 2 * step, -2 * step)
-    repaired = bump_code(edit codes, edit gain, place, end + 1, step)
-    own = write_code(edit codes, edit gain, place, 0, step, -step)
-    carried = bump_code(edit codes, edit gain, place, 1, step)
+    cleared = write_code(edit codes, edit gain, edit plan, place, end, 2 * step, -2 * step)
+    repaired = bump_code(edit codes, edit gain, edit plan, place, end + 1, step)
+    own = write_code(edit codes, edit gain, edit plan, place, 0, step, -step)
+    carried = bump_code(edit codes, edit gain, edit plan, place, 1, step)
     return Update { writes: :four([cleared, repaired, own, carried]) }
   }
 
   // The carry comes first. It starts a run if it makes a 1 into a 2, or a 0 into a 1 below a run.
   (run_end, wanted) = if above == 0 { (next_end, 2 * step) } else { (1, step) }
   if digit_of(codes[run_end]) != wanted {
-    carried = bump_code(edit codes, edit gain, place, 1, step)
-    own = write_code(edit codes, edit gain, place, 0, 2 * step, -step)
+    carried = bump_code(edit codes, edit gain, edit plan, place, 1, step)
+    own = write_code(edit codes, edit gain, edit plan, place, 0, 2 * step, -step)
     return Update { writes: :two([carried, own]) }
   }
 
   _ = try short_link(codes[run_end + 2])
-  carried = bump_code(edit codes, edit gain, place, 1, step)
-  cleared = write_code(edit codes, edit gain, place, run_end, 2 * step, -2 * step)
-  repaired = bump_code(edit codes, edit gain, place, run_end + 1, step)
-  own = write_code(edit codes, edit gain, place, 0, 2 * step, -step)
+  carried = bump_code(edit codes, edit gain, edit plan, place, 1, step)
+  cleared = write_code(edit codes, edit gain, edit plan, place, run_end, 2 * step, -2 * step)
+  repaired = bump_code(edit codes, edit gain, edit plan, place, run_end + 1, step)
+  own = write_code(edit codes, edit gain, edit plan, place, 0, 2 * step, -step)
   Update { writes: :four([carried, cleared, repaired, own]) }
 }
 
@@ -109,45 +134,51 @@ inline fn update_codes(edit codes: [Code], edit gain: Int, place: Size, step: St
 inline fn bump_code(
   edit codes: [Code],
   edit gain: Int,
+  edit plan: ProofOnly<Plan>,
   place: Size,
   at: Int,
   step: Step,
 ) -> Rewrite {
   proved require 0 <= at < codes.size - 1 and link_of(codes[at + 1]) + 1 < long_link
+  proved require plan.is_shown_in(codes, place) and digit_of(codes[at]) != 2 * step
+  claim identical(plan, (old plan).bump(place + at, step)) and plan.is_shown_in(codes, place)
+  claim result.place == place + at and result.before == (old plan).digit(place + at)
+  claim result.after == result.before + step
   claim keeps_page_sound(old codes, codes, gain - old gain)
   claim every other in 0..codes.size { other == at or codes[other] == (old codes)[other] }
   claim link_of(codes[at]) <= link_of(codes[at + 1]) + 1
   claim digit_of(codes[at]) == digit_of((old codes)[at]) + step
 
   before = digit_of(codes[at])
-  if before == 2 * step { panic("every carry has room") }
+  if before == 2 * step { never }
   link = link_of(codes[at + 1]) + 1
   codes[at] = code_of(before + step, if before == 0 { link } else { 0 })
   gain += weight_gain(before, step)
+  plan = proof_only(plan.bump(place + at, step))
   Rewrite { place: place + at, before, after: before + step }
 }
 
 inline fn write_code(
   edit codes: [Code],
   edit gain: Int,
+  edit plan: ProofOnly<Plan>,
   place: Size,
   at: Int,
   before: Digit,
   change: Digit,
 ) -> Rewrite {
   proved require 0 <= at < codes.size and digit_of(codes[at]) == before
+  proved require plan.is_shown_in(codes, place)
+  claim identical(plan, (old plan).write(place + at, before + change, 0))
+    and plan.is_shown_in(codes, place)
+  claim result.place == place + at and result.before == (old plan).digit(place + at)
+  claim result.after == before + change
   claim keeps_page_sound(old codes, codes, gain - old gain)
   claim every other in 0..codes.size { other == at or codes[other] == (old codes)[other] }
-  claim link_of(codes[at]) == 0
+  claim link_of(codes[at]) == 0 and digit_of(codes[at]) == before + change
 
   codes[at] = code_of(before + change)
   gain += weight_gain(before, change)
+  plan = proof_only(plan.write(place + at, before + change, 0))
   Rewrite { place: place + at, before, after: before + change }
-}
-
-// The gain is exact, and no code has come to stand for a long link.
-spec fn keeps_page_sound(before: [Code], after: [Code], gain: Int) -> Bool {
-  after.size == before.size
-    and weight_of(after) == weight_of(before) + gain
-    and every at in 0..after.size { link_of(after[at]) < long_link or after[at] == before[at] }
 }

@@ -140,3 +140,15 @@ proof fn order_extends_down(before: Plan, after: Plan, lowest: Int, place: Int) 
 
   claim after.is_in_order(lowest)
 }
+
+// A 2 links to itself, and there's no other just above it, or above a 1 that's just above it.
+proof fn twos_are_apart(plan: Plan, lowest: Int, place: Place, step: Step) {
+  require plan.is_in_order(lowest), lowest <= place, plan.digit(place) == 2 * step
+  claim plan.link(place) == 0
+  claim place + 1 >= no_end or plan.digit(place + 1) != 2 * step
+  claim place + 2 >= no_end or plan.digit(place + 1) != step or plan.digit(place + 2) != 2 * step
+
+  prove plan.is_run(place, place, step)
+  prove place + 1 >= no_end or not plan.is_run(place + 1, place + 1, step)
+  prove place + 2 >= no_end or not plan.is_run(place + 1, place + 2, step)
+}
