@@ -99,6 +99,7 @@ pub fn Counter.new() -> Counter {
 pub inline fn Counter.add_power(edit self, exponent: Size) -> ignorable Update {
   claim @sum() == (old self).sum() + (1 << exponent)
   claim result.covers(old self, self)
+  claim never panics except [climb, "deep recursion"]
 
   record = update(edit @digits, exponent, 1)
   proof planned_update_is_right(old @digits, @digits, exponent, 1, record)
@@ -109,6 +110,7 @@ pub inline fn Counter.add_power(edit self, exponent: Size) -> ignorable Update {
 pub inline fn Counter.subtract_power(edit self, exponent: Size) -> ignorable Update {
   claim @sum() == (old self).sum() - (1 << exponent)
   claim result.covers(old self, self)
+  claim never panics except [climb, "deep recursion"]
 
   record = update(edit @digits, exponent, -1)
   proof planned_update_is_right(old @digits, @digits, exponent, -1, record)
@@ -287,7 +289,7 @@ type Step = i8 where it == 1 or it == -1
 
 // Makes any update, a cell at a time. Most take the faster way in quick.stet.
 fn update_anywhere(edit row: Digits, place: Size, step: Step) -> Update {
-  proved require row.is_sound()
+  proved require row.is_sound() and Plan.start(row).is_in_order(0)
   claim row.is_sound() and result.follows_plan(old row, row, place, step)
 
   // It finds its repair without a search.
@@ -301,6 +303,7 @@ fn update_anywhere(edit row: Digits, place: Size, step: Step) -> Update {
   }
 
   before = row.digit(place)
+  proof update_has_room(record.plan, place, step)
   match before * step {
     // 0 + 1 is 1, which would join the run above to whatever is below.
     0 => {
@@ -348,6 +351,7 @@ fn Draft.finish(self) -> Update {
 // Repairs the 2 at the end of the run that starts just above this place, if there's such a run.
 fn repair_above(edit row: Digits, place: Place, step: Step, edit record: Draft) {
   proved require record.tracks(row) and record.size <= max_rewrites - 2
+  proved require record.plan.is_in_order(place + 1)
   claim record.tracks(row) and old record.size <= record.size <= old record.size + 2
   claim identical(record.plan, (old record.plan).repair_above(place, step))
 
@@ -356,6 +360,7 @@ fn repair_above(edit row: Digits, place: Place, step: Step, edit record: Draft) 
   if above.digit * step <= 0 { return }
   end = climb(start, above.link)
   if row.digit(end) != 2 * step { return }
+  proof twos_are_apart(record.plan, place + 1, end, step)
   carry(edit row, end, 2 * step, step, edit record)
 }
 
@@ -363,6 +368,7 @@ fn repair_above(edit row: Digits, place: Place, step: Step, edit record: Draft) 
 fn carry(edit row: Digits, place: Place, before: Digit, step: Step, edit record: Draft) {
   proved require record.tracks(row) and record.size <= max_rewrites - 2
   proved require before == record.plan.digit(place)
+  proved require place == Int.max_value() or record.plan.digit(place + 1) != 2 * step
   claim record.tracks(row) and record.size == old record.size + 2
   claim identical(record.plan, (old record.plan).carry(place, step))
 
@@ -373,11 +379,12 @@ fn carry(edit row: Digits, place: Place, before: Digit, step: Step, edit record:
 // Adds one to a digit that has room for it. A new 1 joins any run above it, and so shares its end.
 fn bump(edit row: Digits, place: Place, step: Step, edit record: Draft) {
   proved require record.tracks(row) and record.size < max_rewrites
+  proved require record.plan.digit(place) != 2 * step
   claim record.tracks(row) and record.size == old record.size + 1
   claim identical(record.plan, (old record.plan).bump(place, step))
 
   before = row.digit(place)
-  if before == 2 * step { panic("every carry has room") }
+  if before == 2 * step { never }
   link = if before == 0 { climb(row.get(climb(place, 1)).link, 1) } else { 0 }
   write(edit row, Rewrite { place, before, after: before + step }, link, edit record)
 }

@@ -60,6 +60,24 @@ proof fn update_keeps_order(plan: Plan, place: Size, step: Step) {
   order_extends_down(plan, plan.update(place, step), 0, place)
 }
 
+// What the general code needs of the rules, on its way through each case.
+proof fn update_has_room(plan: Plan, place: Size, step: Step) {
+  require plan.is_in_order(0)
+  claim plan.is_in_order(place + 1) and plan.repair_above(place, step).digit(place + 1) != 2 * step
+  claim plan.repair_above(place, step).digit(place) == plan.digit(place)
+  claim if plan.digit(place) == 2 * step {
+    plan.digit(place + 1) != 2 * step and plan.bump(place + 1, step).is_in_order(place + 1)
+  }
+
+  order_holds_above(plan, plan, 0, place + 1)
+  repair_keeps_order(plan, place, step)
+  prove not plan.repair_above(place, step).is_run(place + 1, place + 1, step)
+  if plan.digit(place) == 2 * step {
+    twos_are_apart(plan, 0, place, step)
+    bump_keeps_order(plan, place + 1, step)
+  }
+}
+
 proof fn repair_keeps_order(plan: Plan, place: Size, step: Step) {
   spec after = plan.repair_above(place, step)
 
