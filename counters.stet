@@ -69,6 +69,20 @@ pub spec fn Update.covers(self, before: Counter, after: Counter) -> Bool {
 
 spec fn Update.lists(self, place: Int) -> Bool { @rewrites().any(each => each.place == place) }
 
+// For claims: whether making the record's writes in order turns one counter's digits into the
+// other's, and each write changes the digit that it says it found.
+pub spec fn Update.replays(self, before: Counter, after: Counter) -> Bool {
+  (every at, write in @rewrites() {
+    write.before == before.digit_after(@rewrites()[..at], write.place)
+      and write.after != write.before
+  }) and every place: Place { after.digit(place) == before.digit_after(@rewrites(), place) }
+}
+
+pub spec fn Counter.digit_after(self, writes: [Rewrite], place: Place) -> Digit {
+  last = writes.last() else return @digit(place)
+  if last.place == place { last.after } else { @digit_after(writes[..writes.size - 1], place) }
+}
+
 pub type Counter { digits: Digits }
   claim @digits.is_sound() and Plan.start(@digits).is_in_order(0)
 
@@ -98,22 +112,26 @@ pub fn Counter.new() -> Counter {
 // Adds 2^exponent.
 pub inline fn Counter.add_power(edit self, exponent: Size) -> ignorable Update {
   claim @sum() == (old self).sum() + (1 << exponent)
-  claim result.covers(old self, self)
+  claim result.covers(old self, self) and result.replays(old self, self)
+  claim result.follows_plan(old @digits, @digits, exponent, 1)
   claim never panics except [climb, "deep recursion"]
 
   record = update(edit @digits, exponent, 1)
   proof planned_update_is_right(old @digits, @digits, exponent, 1, record)
+  proof planned_record_replays(old self, self, exponent, 1, record)
   record
 }
 
 // Subtracts 2^exponent. The value may go below 0.
 pub inline fn Counter.subtract_power(edit self, exponent: Size) -> ignorable Update {
   claim @sum() == (old self).sum() - (1 << exponent)
-  claim result.covers(old self, self)
+  claim result.covers(old self, self) and result.replays(old self, self)
+  claim result.follows_plan(old @digits, @digits, exponent, -1)
   claim never panics except [climb, "deep recursion"]
 
   record = update(edit @digits, exponent, -1)
   proof planned_update_is_right(old @digits, @digits, exponent, -1, record)
+  proof planned_record_replays(old self, self, exponent, -1, record)
   record
 }
 

@@ -18,6 +18,8 @@ pub fn apply(edit counter: Counter, change: Change) -> Update {
     }
   }
 
+  claim result.replays(old counter, counter)
+
   if change.is_add {
     counter.add_power(change.exponent)
   } else {

@@ -114,3 +114,51 @@ proof fn record_has_every_change(plan: Plan, record: [Rewrite]) {
 
   if plan is :then(earlier, _) { record_has_every_change(earlier, record[..record.size - 1]) }
 }
+
+proof fn planned_record_replays(
+  before: Counter,
+  after: Counter,
+  place: Size,
+  step: Step,
+  record: Update,
+) {
+  require record.follows_plan(before.digits, after.digits, place, step)
+  claim record.replays(before, after)
+
+  plan = Plan.start(before.digits)
+  update_gains_its_power(before.digits, place, step)
+  update_is_never_idle(before.digits, place, step)
+  record_replays(plan.update(place, step), before, record.rewrites())
+}
+
+// Whether some write leaves its digit as it was.
+spec fn Plan.has_idle_write(self) -> Bool {
+  self is :then(earlier, write)
+    and (write.after == earlier.digit(write.place) or earlier.has_idle_write())
+}
+
+proof fn update_is_never_idle(row: Digits, place: Size, step: Step) {
+  spec plan = Plan.start(row)
+
+  claim not plan.update(place, step).has_idle_write()
+
+  repair_is_never_idle(plan, place, step)
+  repair_is_never_idle(plan.bump(place + 1, step), place, step)
+}
+
+proof fn repair_is_never_idle(plan: Plan, place: Size, step: Step) {
+  claim plan.repair_above(place, step).has_idle_write() == plan.has_idle_write()
+  claim plan.repair_above(place, step).digit(place) == plan.digit(place)
+}
+
+proof fn record_replays(plan: Plan, before: Counter, record: [Rewrite]) {
+  require plan.is_recorded_in(record),
+    identical(plan.origin(), before.digits),
+    not plan.has_idle_write()
+  claim every place: Place { plan.digit(place) == before.digit_after(record, place) }
+  claim every at, write in record {
+    write.before == before.digit_after(record[..at], write.place) and write.after != write.before
+  }
+
+  if plan is :then(earlier, _) { record_replays(earlier, before, record[..record.size - 1]) }
+}
