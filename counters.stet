@@ -17,7 +17,7 @@ pub module
 
 must only panic explicitly
 
-part plan, proofs/laws, proofs/runs, proofs/window, proofs/words, quick
+part plan, proofs/binary, proofs/laws, proofs/runs, proofs/window, proofs/words, quick
 
 import big
 import ./digits { Digits }
@@ -100,6 +100,19 @@ pub spec fn Counter.sum(self) -> Int { @digits.total() }
 
 pub spec fn sign_of(n: Int) -> Int {
   if n < 0 { -1 } else if n == 0 { 0 } else { 1 }
+}
+
+// For claims: a number in binary, as `binary` writes it.
+pub spec fn binary_text(n: Int) -> [u8] {
+  if n == 0 { ['0'] } else if n < 0 { ['-'] + bits_of(-n) } else { bits_of(n) }
+}
+
+pub spec fn bits_of(n: Int) -> [u8] {
+  if n <= 0 {
+    []
+  } else {
+    bits_of(n / 2) + [if n % 2 == 1 { '1' } else { '0' }]
+  }
 }
 
 // Returns a counter whose value is 0.
@@ -186,27 +199,53 @@ pub fn Counter.value(self) -> big.Integer {
 
 // Returns the value in 0s and 1s, highest first, after a minus sign if it's negative.
 pub fn Counter.binary(self) -> Text {
+  claim result.bytes == binary_text(@sum())
+
   value = @value()
   limbs = value.magnitude.limbs
-  top = limbs.last() else return "0"
+  if limbs.is_empty() { return "0" }
   var text = ""
   text.reserve(1 + limbs.size * pages.word_size)
   if value.negative { text.push('-') }
-  text.add(top.to_radix(2))
-  add_bits(edit text, limbs[..limbs.size - 1])
+  add_bits(edit text, limbs)
   text
 }
 
-// Adds all 64 bits of each limb, from the highest down.
+// Adds the limbs' bits, from the highest 1 down.
 simd fn add_bits(edit text: Text, limbs: [u64]) {
-  for limb in reverse limbs {
-    var bits: [Ascii; 64] = ['0'; 64]
-    for k in 0..64 {
-      bits[k] = if ((limb >> (63 - k)) & 1) != 0 { '1' } else { '0' }
+  require limbs.size > 0, limbs[limbs.size - 1] != 0
+  claim big.limbs_value(limbs) > 0
+  claim text.bytes == (old text).bytes + bits_of(big.limbs_value(limbs))
+
+  top = limbs[limbs.size - 1]
+  top_bits = limb_bits(top)
+  text.add(top_bits[64 - top.bit_width()..].as_str())
+  proof top_limb_starts_bits(top, top_bits, 64)
+  prove big.limbs_value(limbs[limbs.size - 1..]) == top
+  for at in reverse 0..limbs.size - 1 {
+    invariant big.limbs_value(limbs[at..]) > 0
+    invariant text.bytes == (old text).bytes + bits_of(big.limbs_value(limbs[at..]))
+
+    bits = limb_bits(limbs[at])
+    text.add(bits.as_str())
+    prove big.limbs_value(limbs[at..]) == limbs[at] + word_base * big.limbs_value(limbs[at + 1..])
+    proof limb_extends_bits(big.limbs_value(limbs[at + 1..]), limbs[at], bits, 64)
+  }
+}
+
+inline fn limb_bits(limb: u64) -> [Ascii; 64] {
+  claim spells(result, limb)
+
+  var bits: [Ascii; 64] = ['0'; 64]
+  for k in 0..64 {
+    invariant every at in 0..k {
+      bits[at] == if has_bit(limb, 63 - at) { '1' } else { '0' }
     }
 
-    text.add(bits.as_str())
+    bits[k] = if ((limb >> (63 - k)) & 1) != 0 { '1' } else { '0' }
   }
+
+  bits
 }
 
 const word_base: i128 = 1 << pages.word_size

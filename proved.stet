@@ -43,6 +43,13 @@ pub fn value_of(changes: [Change]) -> big.Integer {
   counter_of(changes).value()
 }
 
+// The binary value is that sum's too.
+pub fn binary_of(changes: [Change]) -> Text {
+  claim result.bytes == counters.binary_text(changes.sum(change => amount(change)))
+
+  counter_of(changes).binary()
+}
+
 // Two counters are equal exactly when their updates add up to the same number.
 pub fn end_up_equal(a: [Change], b: [Change]) -> Bool {
   claim result == (a.sum(change => amount(change)) == b.sum(change => amount(change)))

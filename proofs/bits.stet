@@ -41,7 +41,7 @@ proof fn masks_make_worth(page: Page, start: Int, end: Int, ones: u64, twos: u64
   }
 }
 
-proof fn halving_moves_bits(bits: u64) {
+pub proof fn halving_moves_bits(bits: u64) {
   claim bits == 2 * (bits >> 1) + Int(has_bit(bits, 0))
   claim every k in 0..64 { has_bit(bits >> 1, k) == has_bit(bits, k + 1) }
   claim bits == 0 or any k in 0..64 { has_bit(bits, k) }
