@@ -85,6 +85,10 @@ pub spec fn Counter.digit_after(self, writes: [Rewrite], place: Place) -> Digit 
 
 pub type Counter { digits: Digits }
   claim @digits.is_sound() and Plan.start(@digits).is_in_order(0)
+  // No update searches the digits, or reads them in bulk.
+  claim every method {
+    Digits.used_pages never called and Page.width never called and Page.word_value never called
+  }
 
 // Counters are equal if their values are, whatever their digits.
 Counter is Equal {
@@ -128,6 +132,7 @@ pub inline fn Counter.add_power(edit self, exponent: Size) -> ignorable Update {
   claim result.covers(old self, self) and result.replays(old self, self)
   claim result.follows_plan(old @digits, @digits, exponent, 1)
   claim never panics except [climb, "deep recursion"]
+  claim terminates
 
   record = update(edit @digits, exponent, 1)
   proof planned_update_is_right(old @digits, @digits, exponent, 1, record)
@@ -141,6 +146,7 @@ pub inline fn Counter.subtract_power(edit self, exponent: Size) -> ignorable Upd
   claim result.covers(old self, self) and result.replays(old self, self)
   claim result.follows_plan(old @digits, @digits, exponent, -1)
   claim never panics except [climb, "deep recursion"]
+  claim terminates
 
   record = update(edit @digits, exponent, -1)
   proof planned_update_is_right(old @digits, @digits, exponent, -1, record)
@@ -159,6 +165,8 @@ pub fn Counter.width(self) -> Int {
     if place >= result { @digit(place) == 0 }
   }
 
+  claim terminates
+
   claim @sum().abs() < 1 << (result + 1)
 
   width = @digits.width()
@@ -170,6 +178,7 @@ pub fn Counter.width(self) -> Int {
 // long as they nearly cancel.
 pub fn Counter.sign(self) -> Int {
   claim result == sign_of(@sum())
+  claim terminates
 
   width = @width()
   proof total_is_within_width(@digits, width)
@@ -184,6 +193,7 @@ pub fn Counter.sign(self) -> Int {
 // Returns -1, 0 or 1, as this counter's value is less than, equal to or greater than the other's.
 pub fn Counter.compare(self, other: Counter) -> Int {
   claim result == sign_of(@sum() - other.sum())
+  claim terminates
 
   compare_rows(@digits, other.digits)
 }

@@ -8,10 +8,6 @@ part of counters
 inline fn update(edit row: Digits, place: Size, step: Step) -> Update {
   proved require row.is_sound() and Plan.start(row).is_in_order(0)
   claim row.is_sound() and result.follows_plan(old row, row, place, step)
-  claim terminates
-  claim never uses Digits.used_pages
-  claim never uses Page.width
-  claim never uses Page.word_value
 
   spec number = place / page_size
   proof if row.is_open(number) { digits.page_is_lent(row, number) }
