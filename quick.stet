@@ -39,18 +39,19 @@ inline fn update_page(edit page: Page, place: Size, step: Step, row: ProofOnly<D
     identical(page, old page)
   }
 
+  claim never panics
   claim never allocates
   claim never frees
 
   slot = place % page_size
   if slot + headroom > page.codes.size { return none }
-  var gain = 0, plan: ProofOnly<Plan> = proof_only(:start(row))
+  var gain = 0
   proof window_shows_row(row, place, step)
-  record =
-    try update_codes(edit page.codes[slot..slot + headroom], edit gain, edit plan, place, step)
+  record = try update_codes(edit page.codes[slot..slot + headroom], edit gain, place, step, row)
   proof window_keeps_weight((old page).codes, page.codes, slot, gain)
   page.add_weight(gain)
-  proof window_is_enough(plan, row, page, place)
+  proof update_gains_its_power(row, place, step)
+  proof window_is_enough(planned, row, page, place)
   record
 }
 
@@ -59,18 +60,18 @@ inline fn update_page(edit page: Page, place: Size, step: Step, row: ProofOnly<D
 inline fn update_codes(
   edit codes: [Code],
   edit gain: Int,
-  edit plan: ProofOnly<Plan>,
   place: Size,
   step: Step,
+  row: ProofOnly<Digits>,
 ) -> Update? {
-  proved require codes.size == headroom and plan is :start(_)
-  proved require plan.is_shown_in(codes, place) and has_room(codes, step)
+  spec planned = Plan.start(row).update(place, step)
+
+  proved require codes.size == headroom and has_room(codes, step) and gain == 0
+  proved require Plan.start(row).is_shown_in(codes, place)
+  claim never panics
   claim keeps_page_sound(old codes, codes, gain - old gain)
   claim if result is some(record) {
-    identical(plan, (old plan).update(place, step))
-      and plan.is_recorded_in(record.rewrites())
-      and plan.is_shown_in(codes, place)
-      and identical(plan.origin(), (old plan).origin())
+    planned.is_recorded_in(record.rewrites()) and planned.is_shown_in(codes, place)
   } else {
     codes == old codes
   }
@@ -83,46 +84,46 @@ inline fn update_codes(
   if before * step <= 0 {
     // One test of both halves is easier to predict than one of each.
     if (before | (codes[end] ^ two)) != 0 or above * step <= 0 {
-      own = write_code(edit codes, edit gain, edit plan, place, 0, before, step)
+      own = write_code(edit codes, edit gain, place, 0, before, step)
       return Update { writes: :one([own]) }
     }
 
     _ = try short_link(codes[end + 2])
-    cleared = write_code(edit codes, edit gain, edit plan, place, end, 2 * step, -2 * step)
-    repaired = bump_code(edit codes, edit gain, edit plan, place, end + 1, step)
-    own = write_code(edit codes, edit gain, edit plan, place, 0, 0, step)
+    cleared = write_code(edit codes, edit gain, place, end, 2 * step, -2 * step)
+    repaired = bump_code(edit codes, edit gain, place, end + 1, step)
+    own = write_code(edit codes, edit gain, place, 0, 0, step)
     return Update { writes: :three([cleared, repaired, own]) }
   }
 
   next_end = 2 + try short_link(codes[2])
   if before == step {
     if codes[end] != two or above * step <= 0 {
-      own = write_code(edit codes, edit gain, edit plan, place, 0, step, -step)
-      carried = bump_code(edit codes, edit gain, edit plan, place, 1, step)
+      own = write_code(edit codes, edit gain, place, 0, step, -step)
+      carried = bump_code(edit codes, edit gain, place, 1, step)
       return Update { writes: :two([own, carried]) }
     }
 
     _ = try short_link(codes[end + 2])
-    cleared = write_code(edit codes, edit gain, edit plan, place, end, 2 * step, -2 * step)
-    repaired = bump_code(edit codes, edit gain, edit plan, place, end + 1, step)
-    own = write_code(edit codes, edit gain, edit plan, place, 0, step, -step)
-    carried = bump_code(edit codes, edit gain, edit plan, place, 1, step)
+    cleared = write_code(edit codes, edit gain, place, end, 2 * step, -2 * step)
+    repaired = bump_code(edit codes, edit gain, place, end + 1, step)
+    own = write_code(edit codes, edit gain, place, 0, step, -step)
+    carried = bump_code(edit codes, edit gain, place, 1, step)
     return Update { writes: :four([cleared, repaired, own, carried]) }
   }
 
   // The carry comes first. It starts a run if it makes a 1 into a 2, or a 0 into a 1 below a run.
   (run_end, wanted) = if above == 0 { (next_end, 2 * step) } else { (1, step) }
   if digit_of(codes[run_end]) != wanted {
-    carried = bump_code(edit codes, edit gain, edit plan, place, 1, step)
-    own = write_code(edit codes, edit gain, edit plan, place, 0, 2 * step, -step)
+    carried = bump_code(edit codes, edit gain, place, 1, step)
+    own = write_code(edit codes, edit gain, place, 0, 2 * step, -step)
     return Update { writes: :two([carried, own]) }
   }
 
   _ = try short_link(codes[run_end + 2])
-  carried = bump_code(edit codes, edit gain, edit plan, place, 1, step)
-  cleared = write_code(edit codes, edit gain, edit plan, place, run_end, 2 * step, -2 * step)
-  repaired = bump_code(edit codes, edit gain, edit plan, place, run_end + 1, step)
-  own = write_code(edit codes, edit gain, edit plan, place, 0, 2 * step, -step)
+  carried = bump_code(edit codes, edit gain, place, 1, step)
+  cleared = write_code(edit codes, edit gain, place, run_end, 2 * step, -2 * step)
+  repaired = bump_code(edit codes, edit gain, place, run_end + 1, step)
+  own = write_code(edit codes, edit gain, place, 0, 2 * step, -step)
   Update { writes: :four([carried, cleared, repaired, own]) }
 }
 
@@ -130,16 +131,21 @@ inline fn update_codes(
 inline fn bump_code(
   edit codes: [Code],
   edit gain: Int,
-  edit plan: ProofOnly<Plan>,
   place: Size,
   at: Int,
   step: Step,
 ) -> Rewrite {
   proved require 0 <= at < codes.size - 1 and link_of(codes[at + 1]) + 1 < long_link
-  proved require plan.is_shown_in(codes, place) and digit_of(codes[at]) != 2 * step
-  claim identical(plan, (old plan).bump(place + at, step)) and plan.is_shown_in(codes, place)
-  claim result.place == place + at and result.before == (old plan).digit(place + at)
-  claim result.after == result.before + step
+  proved require digit_of(codes[at]) != 2 * step and gain.abs() <= 100 and at < headroom
+  claim every plan: Plan {
+    if plan.is_shown_in(old codes, place) {
+      plan.bump(place + at, step).is_shown_in(codes, place)
+        and result.before == plan.digit(place + at)
+    }
+  }
+
+  claim result.place == place + at and result.after == result.before + step
+  claim never panics
   claim keeps_page_sound(old codes, codes, gain - old gain)
   claim every other in 0..codes.size { other == at or codes[other] == (old codes)[other] }
   claim link_of(codes[at]) <= link_of(codes[at + 1]) + 1
@@ -150,31 +156,31 @@ inline fn bump_code(
   link = link_of(codes[at + 1]) + 1
   codes[at] = code_of(before + step, if before == 0 { link } else { 0 })
   gain += weight_gain(before, step)
-  plan = proof_only(plan.bump(place + at, step))
   Rewrite { place: place + at, before, after: before + step }
 }
 
 inline fn write_code(
   edit codes: [Code],
   edit gain: Int,
-  edit plan: ProofOnly<Plan>,
   place: Size,
   at: Int,
   before: Digit,
   change: Digit,
 ) -> Rewrite {
   proved require 0 <= at < codes.size and digit_of(codes[at]) == before
-  proved require plan.is_shown_in(codes, place)
-  claim identical(plan, (old plan).write(place + at, before + change, 0))
-    and plan.is_shown_in(codes, place)
-  claim result.place == place + at and result.before == (old plan).digit(place + at)
-  claim result.after == before + change
+  claim every plan: Plan {
+    if plan.is_shown_in(old codes, place) {
+      plan.write(place + at, before + change, 0).is_shown_in(codes, place)
+        and result.before == plan.digit(place + at)
+    }
+  }
+
+  claim result.place == place + at and result.after == before + change
   claim keeps_page_sound(old codes, codes, gain - old gain)
   claim every other in 0..codes.size { other == at or codes[other] == (old codes)[other] }
   claim link_of(codes[at]) == 0 and digit_of(codes[at]) == before + change
 
   codes[at] = code_of(before + change)
   gain += weight_gain(before, change)
-  plan = proof_only(plan.write(place + at, before + change, 0))
   Rewrite { place: place + at, before, after: before + change }
 }

@@ -10,6 +10,8 @@ spec fn keeps_page_sound(before: [Code], after: [Code], gain: Int) -> Bool {
 
 // Whether the codes, which start at `place`, hold all that the plan has written, and agree with it.
 spec fn Plan.is_shown_in(self, codes: [Code], place: Int) -> Bool {
+  opaque
+
   (every at in 0..codes.size {
     digit_of(codes[at]) == @digit(place + at)
       and @link(place + at)
