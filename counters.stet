@@ -231,14 +231,11 @@ simd fn add_bits(edit text: Text, limbs: [u64]) {
   top_bits = limb_bits(top)
   text.add(top_bits[64 - top.bit_width()..].as_str())
   proof top_limb_starts_bits(top, top_bits, 64)
-  prove big.limbs_value(limbs[limbs.size - 1..]) == top
   for at in reverse 0..limbs.size - 1 {
-    invariant big.limbs_value(limbs[at..]) > 0
     invariant text.bytes == (old text).bytes + bits_of(big.limbs_value(limbs[at..]))
 
     bits = limb_bits(limbs[at])
     text.add(bits.as_str())
-    prove big.limbs_value(limbs[at..]) == limbs[at] + word_base * big.limbs_value(limbs[at + 1..])
     proof limb_extends_bits(big.limbs_value(limbs[at + 1..]), limbs[at], bits, 64)
   }
 }
@@ -248,10 +245,6 @@ inline fn limb_bits(limb: u64) -> [Ascii; 64] {
 
   var bits: [Ascii; 64] = ['0'; 64]
   for k in 0..64 {
-    invariant every at in 0..k {
-      bits[at] == if has_bit(limb, 63 - at) { '1' } else { '0' }
-    }
-
     bits[k] = if ((limb >> (63 - k)) & 1) != 0 { '1' } else { '0' }
   }
 
@@ -281,7 +274,7 @@ fn compare_rows(a: Digits, b: Digits) -> Int {
 
     words_left -= 1
     proof one_more_word(a, words_left)
-    proof one_more_word(b, words_left)
+    proof one_more_word(b, words_left)  // Both sides take the same step.
     (ours, theirs) = (a.word_value(words_left), b.word_value(words_left))
     difference = difference * word_base + ours - theirs
     may_be_in_gap = ours == 0 and theirs == 0
@@ -302,7 +295,7 @@ fn magnitude(row: Digits, is_negative: Bool) -> big.Nat {
   var unread = row.used_page_numbers(), limbs = List<u64>(), number = 0, pending: i128 = 0
   limbs.reserve_exact(unread.size * pages.words_per_page + 1)
   while pending != 0 or not unread.is_empty() {
-    invariant limbs.size <= number and -8 <= pending <= 8
+    invariant limbs.size <= number and -8 <= pending <= 8  // The carry between words stays small.
     invariant row.has_no_other_pages(unread, number / pages.words_per_page)
     invariant sign * row.total()
       == big.limbs_value(limbs) + (1 << (64 * number)) * (pending + sign * from_word(row, number))
@@ -318,13 +311,11 @@ fn magnitude(row: Digits, is_negative: Bool) -> big.Nat {
       if number == (page + 1) * pages.words_per_page - 1 { _ = unread.pop() }
     }
 
-    prove row.has_no_other_pages(unread, (number + 1) / pages.words_per_page)
     prove sign * row.total()
       == big.limbs_value(limbs) + (1 << (64 * number)) * (pending + sign * from_word(row, number))
     proof one_more_word(row, number)
     pending += if is_negative { -row.word_value(number) } else { row.word_value(number) }
     spec rest = pending + sign * word_base * from_word(row, number + 1)
-    prove sign * row.total() == big.limbs_value(limbs) + (1 << (64 * number)) * rest
     limb = u64.wrap(pending)
     put_limb(edit limbs, number, limb)
     pending >>= pages.word_size

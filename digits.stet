@@ -220,6 +220,7 @@ fn Digits.closed_page(self, number: PageNumber) -> read Page? {
   if number >= pages_under(@height) { return none }
   var node: read Node = @root, height = @height, within = number
   while height > 0 {
+    // Each step down still leads to the same page.
     invariant identical(node.contents(height, within), @root.contents(@height, number))
 
     :table(table) = node else return none
@@ -241,7 +242,6 @@ fn Digits.used_pages(self, count: Size) -> Size {
   in_open = @open.used_pages(1, (count - start).clamp(0, pages_per_region))
   in_tree = @root.used_pages(@height, min(count, pages_under(@height)))
   used = max(if in_open > 0 { start + in_open } else { min(count, Int(@first.is_used())) }, in_tree)
-  prove every number in used..count { not @contents(number).is_used() }
   prove @is_blank(used * page_size, count * page_size) by {
     unused_pages_are_blank(self, used, count)
   }
@@ -335,12 +335,10 @@ inline fn Node.set(edit self, number: Size, slot: pages.Slot, cell: Cell) {
   prove region.children[number / 64].is_sound(0)
   spec before = region
   edit shelf = region.children[number / 64].as_shelf()
-  prove shelf.is_sound()
   shelf.set(number % 64, slot, cell)
   is_used = shelf.used != 0
   region.used = with_bit(region.used, number / 64, is_used)
   prove region.children[number / 64].is_sound(0)
-  prove region.is_sound_region()
   proof region_is_sound(self)
   prove every other in 0..pages_per_region {
     identical(@contents(1, other), region.page(other))

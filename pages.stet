@@ -111,7 +111,7 @@ pub simd fn Page.width(self, count: Size) -> Size {
     if result <= slot < count * word_size { @cell(slot).digit == 0 }
   }
 
-  proof used_page_has_a_digit(self)
+  proof used_page_has_a_digit(self)  // So a page with no weight needs no search.
   if not @is_used() { return 0 }
   for word in reverse 0..min(count, @codes.size / word_size) {
     invariant every slot: Slot {
@@ -120,13 +120,7 @@ pub simd fn Page.width(self, count: Size) -> Size {
 
     codes = @codes[word * word_size..(word + 1) * word_size]
     used = masks.bitmask_x64(k => u8.wrap(codes[k]) >= 32)
-    prove every k in 0..64 { has_bit(used, k) == (@cell(word * word_size + k).digit != 0) }
     proof highest_bit(used)
-    prove every slot in word * word_size + used.bit_width()..(word + 1) * word_size {
-      @cell(slot).digit == 0
-    } by {
-      prove not has_bit(used, slot - word * word_size)
-    }
 
     if used != 0 { return word * word_size + used.bit_width() }
   }

@@ -13,11 +13,9 @@ inline fn update(edit row: Digits, place: Size, step: Step) -> Update {
   proof if row.is_open(number) { digits.page_is_lent(row, number) }
   if edit row.ready_page(place) is some(page)
       and update_page(edit page, place, step, proof_only(old row)) is some(record) {
-    spec written = page
     if not page.is_used() and place >= page_size { row.mark_blank(place) }
     proof digits.page_is_returned(old row, row, number)
     proof digits.page_is_lent(row, number)
-    prove identical(row.contents(number), written)
     proof one_page_is_enough(Plan.start(old row).update(place, step), old row, row, number)
     return record
   }

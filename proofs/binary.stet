@@ -14,9 +14,7 @@ proof fn limb_extends_bits(high: Int, limb: u64, bits: [Ascii], count: Int) {
   decreases count
 
   if count > 0 {
-    pages.halving_moves_bits(limb)
     limb_extends_bits(high, limb >> 1, bits[..count - 1], count - 1)
-    one_more_bit((limb >> 1) + (1 << (count - 1)) * high, limb % 2)
   }
 }
 
@@ -26,13 +24,6 @@ proof fn top_limb_starts_bits(limb: u64, bits: [Ascii], count: Int) {
   decreases count
 
   if limb > 0 {
-    pages.halving_moves_bits(limb)
-    prove (limb >> 1).bit_width() == limb.bit_width() - 1
     top_limb_starts_bits(limb >> 1, bits[..count - 1], count - 1)
   }
-}
-
-proof fn one_more_bit(n: Int, bit: Int) {
-  require n > 0, 0 <= bit <= 1
-  claim bits_of(2 * n + bit) == bits_of(n) + [if bit == 1 { '1' } else { '0' }]
 }

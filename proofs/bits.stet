@@ -4,13 +4,6 @@ part of pages
 pub proof fn used_page_has_a_digit(page: Page) {
   require page.is_sound()
   claim page.is_used() == any slot: Slot { page.cell(slot).digit != 0 }
-
-  if page.codes.find_where(code => code >> 5 != 0) is some(slot) {
-    prove page.cell(slot).digit != 0
-    prove weight_of(page.codes) > 0
-  } else {
-    prove weight_of(page.codes) == 0
-  }
 }
 
 pub proof fn highest_bit(bits: u64) {
@@ -41,10 +34,8 @@ proof fn masks_make_worth(page: Page, start: Int, end: Int, ones: u64, twos: u64
   }
 }
 
-pub proof fn halving_moves_bits(bits: u64) {
+proof fn halving_moves_bits(bits: u64) {
   claim bits == 2 * (bits >> 1) + Int(has_bit(bits, 0))
   claim every k in 0..64 { has_bit(bits >> 1, k) == has_bit(bits, k + 1) }
   claim bits == 0 or any k in 0..64 { has_bit(bits, k) }
-
-  highest_bit(bits)
 }

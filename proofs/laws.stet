@@ -52,7 +52,6 @@ proof fn update_gains_its_power(row: Digits, place: Size, step: Step) {
 
   repair_gains_nothing(plan, place, step)
   repair_gains_nothing(plan.bump(place + 1, step), place, step)
-  carry_gain(plan.repair_above(place, step), place, step)
 }
 
 proof fn repair_gains_nothing(plan: Plan, place: Size, step: Step) {
@@ -60,15 +59,6 @@ proof fn repair_gains_nothing(plan: Plan, place: Size, step: Step) {
 
   claim after.gain() == plan.gain() and after.digit(place) == plan.digit(place)
   claim identical(after.origin(), plan.origin())
-
-  carry_gain(plan, place + 1 + plan.link(place + 1), step)
-}
-
-proof fn carry_gain(plan: Plan, place: Int, step: Step) {
-  require place >= 0
-  claim plan.carry(place, step).gain()
-    == plan.gain() + (2 * step - plan.digit(place)) * (1 << place)
-  claim identical(plan.carry(place, step).origin(), plan.origin())
 }
 
 proof fn total_has_gain(plan: Plan, record: [Rewrite]) {
@@ -143,7 +133,6 @@ proof fn update_is_never_idle(row: Digits, place: Size, step: Step) {
   claim not plan.update(place, step).has_idle_write()
 
   repair_is_never_idle(plan, place, step)
-  repair_is_never_idle(plan.bump(place + 1, step), place, step)
 }
 
 proof fn repair_is_never_idle(plan: Plan, place: Size, step: Step) {

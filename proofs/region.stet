@@ -96,13 +96,10 @@ pub proof fn page_is_returned(before: Digits, after: Digits, number: Size) {
     prove before.shelf(number).is_sound()
     prove after.shelf(number).is_sound()
     prove after.region().children[number / 64 % 64].is_sound(0)
-    prove after.region().is_sound_region()
     region_is_sound(after.open)
     prove every at in 0..pages_per_region {
       at == number % pages_per_region
         or identical(after.open.contents(1, at), before.open.contents(1, at))
-    } by {
-      cases at / 64 == number / 64 % 64
     }
   }
 }

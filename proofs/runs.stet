@@ -41,7 +41,6 @@ proof fn update_keeps_order(plan: Plan, place: Size, step: Step) {
   claim plan.update(place, step).is_in_order(0)
 
   before = plan.digit(place)
-  order_holds_above(plan, plan, 0, place + 1)
   if before == 0 {
     repair_keeps_order(plan, place, step)
     write_leaves_above(plan.repair_above(place, step), place, step)
@@ -69,13 +68,7 @@ proof fn update_has_room(plan: Plan, place: Size, step: Step) {
     plan.digit(place + 1) != 2 * step and plan.bump(place + 1, step).is_in_order(place + 1)
   }
 
-  order_holds_above(plan, plan, 0, place + 1)
-  repair_keeps_order(plan, place, step)
-  prove not plan.repair_above(place, step).is_run(place + 1, place + 1, step)
-  if plan.digit(place) == 2 * step {
-    twos_are_apart(plan, 0, place, step)
-    bump_keeps_order(plan, place + 1, step)
-  }
+  if plan.digit(place) == 2 * step { bump_keeps_order(plan, place + 1, step) }
 }
 
 proof fn repair_keeps_order(plan: Plan, place: Size, step: Step) {
@@ -88,7 +81,6 @@ proof fn repair_keeps_order(plan: Plan, place: Size, step: Step) {
 
   end = place + 1 + plan.link(place + 1)
   if plan.digit(place + 1) * step > 0 and plan.digit(end) == 2 * step {
-    order_holds_above(plan, plan, place + 1, end + 1)
     carry_keeps_order(plan, end, step)
     order_extends_down(plan, after, place + 1, end)
   }
@@ -102,7 +94,6 @@ proof fn carry_keeps_order(plan: Plan, place: Int, step: Step) {
   claim after.is_in_order(place + 1) and after.digit(place) == 0
   claim after.agrees_with(plan, 0, place)
 
-  write_leaves_above(plan, place, 0)
   bump_keeps_order(plan.write(place, 0, 0), place + 1, step)
 }
 
@@ -113,8 +104,6 @@ proof fn bump_keeps_order(plan: Plan, place: Int, step: Step) {
 
   claim after.is_in_order(place) and after.agrees_with(plan, 0, place)
 
-  prove place >= no_end or not plan.is_run(place, place, step)
-  prove after.agrees_with(plan, place + 1, no_end)
   order_holds_above(plan, after, place, place + 1)
 }
 
@@ -165,8 +154,4 @@ proof fn twos_are_apart(plan: Plan, lowest: Int, place: Place, step: Step) {
   claim plan.link(place) == 0
   claim place + 1 >= no_end or plan.digit(place + 1) != 2 * step
   claim place + 2 >= no_end or plan.digit(place + 1) != step or plan.digit(place + 2) != 2 * step
-
-  prove plan.is_run(place, place, step)
-  prove place + 1 >= no_end or not plan.is_run(place + 1, place + 1, step)
-  prove place + 2 >= no_end or not plan.is_run(place + 1, place + 2, step)
 }

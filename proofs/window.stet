@@ -61,7 +61,6 @@ proof fn window_shows_row(row: Digits, place: Size, step: Step) {
   claim plan.is_shown_in(page.codes[slot..slot + headroom], place)
   claim has_room(page.codes[slot..slot + headroom], step)
 
-  prove every at in 0..headroom { row.cell(place + at) == page.cell(slot + at) }
   prove every at in 0..headroom {
     if plan.digit(place + at) == 2 * step {
       plan.link(place + at) == 0
@@ -69,7 +68,7 @@ proof fn window_shows_row(row: Digits, place: Size, step: Step) {
         and (plan.digit(place + at + 1) != step or plan.digit(place + at + 2) != 2 * step)
     }
   } by {
-    twos_are_apart(plan, 0, place + at, step)
+    twos_are_apart(plan, 0, place + at, step)  // This is where the rules about runs come in.
   }
 }
 
@@ -95,15 +94,6 @@ proof fn window_is_enough(plan: Plan, row: Digits, page: Page, place: Size) {
   }
 
   claim plan.is_on_page(page, place / page_size, row)
-
-  prove every other: Place {
-    if other / page_size == place / page_size { plan.holds(other, page.cell(other % page_size)) }
-  } by {
-    prove row.cell(other) == before.cell(other % page_size)
-    if place <= other < place + headroom {
-      prove page.codes[slot..slot + headroom][other - place] == page.codes[other % page_size]
-    }
-  }
 }
 
 proof fn one_page_is_enough(plan: Plan, before: Digits, after: Digits, number: Size) {

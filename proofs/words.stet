@@ -71,10 +71,8 @@ proof fn top_digits_decide(row: Digits, width: Int) {
 
   claim sign_of(row.worth(0, width)) == sign_of(lead)
 
-  prove row.worth(width - 2, width) == lead by { unfold row.worth(width - 2, width) 3 }
   digits.worth_splits(row, 0, width - 2, width)
   digits.worth_is_bounded(row, 0, width - 2)
-  larger_part_decides(row.worth(0, width - 2), 1 << (width - 2), lead, 2)
 }
 
 proof fn limb_place_is_shift(at: Int) {

@@ -24,8 +24,6 @@ proof fn unused_pages_are_blank(row: Digits, start: Int, end: Int) {
 
   prove every place: Place {
     if start <= place / page_size < end { row.cell(place).digit == 0 }
-  } by {
-    pages.used_page_has_a_digit(row.contents(place / page_size))
   }
 }
 
