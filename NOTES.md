@@ -9,7 +9,7 @@
 2. A counter's value is always the exact sum of its updates.
 3. Two counters are equal exactly when their values are, whatever their digits.
 4. The sign and the binary value that I'm given are those of that sum.
-5. The record of an update leaves out no digit that it rewrote.
+5. The record of an update leaves out no digit that it rewrote. It has the writes in order, each with the digit that it found and the one that it left.
 6. An update hides no other long job, such as a search for a repair or a copy of the digits to a larger block. The most that it copies is a page that it writes to, which is under 4 KB.
 
 ## Other rules

@@ -24,7 +24,8 @@ inline fn update(edit row: Digits, place: Size, step: Step) -> Update {
   update_anywhere(edit row, place, step)
 }
 
-// Returns none, and changes nothing, if the update needs the general code.
+// Returns none, and changes nothing, if the update needs the general code. `row` is only for
+// claims, and is the store as it was before the update.
 inline fn update_page(edit page: Page, place: Size, step: Step, row: ProofOnly<Digits>) -> Update? {
   spec planned = Plan.start(row).update(place, step)
 
