@@ -360,6 +360,7 @@ fn update_anywhere(edit row: Digits, place: Size, step: Step) -> Update {
     plan: proof_only(:start(row)),
   }
 
+  prove record.tracks(row)  // Nothing has been written yet.
   before = row.digit(place)
   proof update_has_room(record.plan, place, step)
   match before * step {
@@ -390,6 +391,8 @@ fn update_anywhere(edit row: Digits, place: Size, step: Step) -> Update {
 
 // Whether the store and the record both have just the writes that the plan has so far.
 spec fn Draft.tracks(self, row: Digits) -> Bool {
+  opaque
+
   row.is_sound() and @plan.is_stored_in(row) and @plan.is_recorded_in(@slots[..@size])
 }
 

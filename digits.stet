@@ -335,6 +335,7 @@ inline fn Node.set(edit self, number: Size, slot: pages.Slot, cell: Cell) {
   prove region.children[number / 64].is_sound(0)
   spec before = region
   edit shelf = region.children[number / 64].as_shelf()
+  prove shelf.is_sound()  // It's either new, or a child of a sound region.
   shelf.set(number % 64, slot, cell)
   is_used = shelf.used != 0
   region.used = with_bit(region.used, number / 64, is_used)

@@ -2,7 +2,8 @@
 // as `update_anywhere`, which takes over near a page's end, on a blank page and at a long link.
 //
 // Each shape of record has a branch of its own, so that its size and many of its digits are
-// constants. Every branch tests all that it needs before its first write.
+// constants. Every branch tests all that it needs before its first write, and then says which of
+// the plan's steps it stands for.
 part of counters
 
 inline fn update(edit row: Digits, place: Size, step: Step) -> Update {
@@ -63,10 +64,11 @@ inline fn update_codes(
   step: Step,
   row: ProofOnly<Digits>,
 ) -> Update? {
-  spec planned = Plan.start(row).update(place, step)
+  spec start = Plan.start(row)
+  spec planned = start.update(place, step)
 
   proved require codes.size == headroom and has_room(codes, step) and gain == 0
-  proved require Plan.start(row).is_shown_in(codes, place)
+  proved require start.is_shown_in(codes, place)
   claim never panics
   claim keeps_page_sound(old codes, codes, gain - old gain)
   claim if result is some(record) {
@@ -83,11 +85,13 @@ inline fn update_codes(
   if before * step <= 0 {
     // One test of both halves is easier to predict than one of each.
     if (before | (codes[end] ^ two)) != 0 or above * step <= 0 {
+      prove identical(planned, start.write(place, before + step, 0))
       own = write_code(edit codes, edit gain, place, 0, before, step)
       return Update { writes: :one([own]) }
     }
 
     _ = try short_link(codes[end + 2])
+    prove identical(planned, start.carry(place + end, step).write(place, step, 0))
     cleared = write_code(edit codes, edit gain, place, end, 2 * step, -2 * step)
     repaired = bump_code(edit codes, edit gain, place, end + 1, step)
     own = write_code(edit codes, edit gain, place, 0, 0, step)
@@ -97,12 +101,14 @@ inline fn update_codes(
   next_end = 2 + try short_link(codes[2])
   if before == step {
     if codes[end] != two or above * step <= 0 {
+      prove identical(planned, start.carry(place, step))
       own = write_code(edit codes, edit gain, place, 0, step, -step)
       carried = bump_code(edit codes, edit gain, place, 1, step)
       return Update { writes: :two([own, carried]) }
     }
 
     _ = try short_link(codes[end + 2])
+    prove identical(planned, start.carry(place + end, step).carry(place, step))
     cleared = write_code(edit codes, edit gain, place, end, 2 * step, -2 * step)
     repaired = bump_code(edit codes, edit gain, place, end + 1, step)
     own = write_code(edit codes, edit gain, place, 0, step, -step)
@@ -113,12 +119,17 @@ inline fn update_codes(
   // The carry comes first. It starts a run if it makes a 1 into a 2, or a 0 into a 1 below a run.
   (run_end, wanted) = if above == 0 { (next_end, 2 * step) } else { (1, step) }
   if digit_of(codes[run_end]) != wanted {
+    prove identical(planned, start.bump(place + 1, step).write(place, step, 0))
     carried = bump_code(edit codes, edit gain, place, 1, step)
     own = write_code(edit codes, edit gain, place, 0, 2 * step, -step)
     return Update { writes: :two([carried, own]) }
   }
 
   _ = try short_link(codes[run_end + 2])
+  prove identical(
+    planned,
+    start.bump(place + 1, step).carry(place + run_end, step).write(place, step, 0),
+  )
   carried = bump_code(edit codes, edit gain, place, 1, step)
   cleared = write_code(edit codes, edit gain, place, run_end, 2 * step, -2 * step)
   repaired = bump_code(edit codes, edit gain, place, run_end + 1, step)

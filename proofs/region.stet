@@ -72,15 +72,21 @@ spec fn Shelf.differs_only_at(self, before: Shelf, slot: Slot) -> Bool {
   }
 }
 
+proof fn open_nodes_are_sound(row: Digits, number: Size) {
+  require number > 0, row.is_open(number), row.open.is_sound(1)
+  claim row.region().is_sound_region() and row.shelf(number).is_sound()
+
+  // These go down a level at a time.
+  region_is_sound(row.open)
+  prove row.region().children[number / 64 % 64].is_sound(0)
+}
+
 pub proof fn page_is_lent(row: Digits, number: Size) {
   require row.is_open(number)
   claim identical(row.contents(number), row.open_page(number))
   claim if row.is_sound() { row.open_page(number).is_sound() and row.is_marked(number) }
 
-  if number > 0 and row.is_sound() {
-    prove row.region().is_sound_region()
-    prove row.shelf(number).is_sound()
-  }
+  if number > 0 and row.is_sound() { open_nodes_are_sound(row, number) }
 }
 
 pub proof fn page_is_returned(before: Digits, after: Digits, number: Size) {
@@ -92,10 +98,10 @@ pub proof fn page_is_returned(before: Digits, after: Digits, number: Size) {
   }
 
   if number > 0 {
-    prove before.region().is_sound_region()
-    prove before.shelf(number).is_sound()
+    open_nodes_are_sound(before, number)
     prove after.shelf(number).is_sound()
     prove after.region().children[number / 64 % 64].is_sound(0)
+    prove after.region().is_sound_region()  // Only one of its children has changed.
     region_is_sound(after.open)
     prove every at in 0..pages_per_region {
       at == number % pages_per_region
