@@ -333,12 +333,14 @@ inline fn Node.set(edit self, number: Size, slot: pages.Slot, cell: Cell) {
   edit region = @as_table()
   prove region.is_sound_region()
   prove region.children[number / 64].is_sound(0)
+  proof shelf_is_sound(region.children[number / 64])  // This goes down to the shelf.
   spec before = region
   edit shelf = region.children[number / 64].as_shelf()
   prove shelf.is_sound()  // It's either new, or a child of a sound region.
   shelf.set(number % 64, slot, cell)
   is_used = shelf.used != 0
   region.used = with_bit(region.used, number / 64, is_used)
+  proof shelf_is_sound(region.children[number / 64])  // And this comes back up.
   prove region.children[number / 64].is_sound(0)
   proof region_is_sound(self)
   prove every other in 0..pages_per_region {

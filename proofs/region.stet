@@ -17,6 +17,10 @@ proof fn region_is_sound(node: Node) {
   claim if node is :table(table) { node.is_sound(1) == table.is_sound_region() }
 }
 
+proof fn shelf_is_sound(node: Node) {
+  claim if node is :shelf(shelf) { node.is_sound(0) == shelf.is_sound() }
+}
+
 // The rest is for a caller who writes to a page from `ready_page`, and so goes around `set`.
 
 spec fn Digits.region(self) -> Table {
@@ -78,7 +82,7 @@ proof fn open_nodes_are_sound(row: Digits, number: Size) {
 
   // These go down a level at a time.
   region_is_sound(row.open)
-  prove row.region().children[number / 64 % 64].is_sound(0)
+  shelf_is_sound(row.region().children[number / 64 % 64])
 }
 
 pub proof fn page_is_lent(row: Digits, number: Size) {
@@ -100,7 +104,7 @@ pub proof fn page_is_returned(before: Digits, after: Digits, number: Size) {
   if number > 0 {
     open_nodes_are_sound(before, number)
     prove after.shelf(number).is_sound()
-    prove after.region().children[number / 64 % 64].is_sound(0)
+    shelf_is_sound(after.region().children[number / 64 % 64])  // Then go up a level at a time.
     prove after.region().is_sound_region()  // Only one of its children has changed.
     region_is_sound(after.open)
     prove every at in 0..pages_per_region {
