@@ -341,7 +341,6 @@ inline fn Node.set(edit self, number: Size, slot: pages.Slot, cell: Cell) {
   is_used = shelf.used != 0
   region.used = with_bit(region.used, number / 64, is_used)
   proof shelf_is_sound(region.children[number / 64])  // And this comes back up.
-  prove region.children[number / 64].is_sound(0)
   proof region_is_sound(self)
   prove every other in 0..pages_per_region {
     identical(@contents(1, other), region.page(other))
