@@ -276,3 +276,10 @@ test "filling a page moves it once, and then its updates allocate nothing" {
   expect filling.filter(bytes => bytes > 0) == [128, 4096 - 128]  // Only the growth counts.
   expect allocations(edit counter, random_changes(1, 200)).all(bytes => bytes == 0)
 }
+
+test "a value of 1 takes little memory, even if a long row of digits cancels in it" {
+  width = 1 << 17
+  counter = counter_of([Change.add(width)] + List.filled_by(width, n => Change.subtract(n)))
+  expect counter.binary() == "1"
+  expect sim.bytes_allocated(() => { _ = counter.value() }) < 1000
+}
