@@ -166,6 +166,7 @@ pub fn Counter.width(self) -> Int {
   }
 
   claim terminates
+  claim never allocates
 
   claim @sum().abs() < 1 << (result + 1)
 
@@ -194,6 +195,7 @@ pub fn Counter.sign(self) -> Int {
 pub fn Counter.compare(self, other: Counter) -> Int {
   claim result == sign_of(@sum() - other.sum())
   claim terminates
+  claim never allocates
 
   compare_rows(@digits, other.digits)
 }

@@ -283,3 +283,25 @@ test "a value of 1 takes little memory, even if a long row of digits cancels in 
   expect counter.binary() == "1"
   expect sim.bytes_allocated(() => { _ = counter.value() }) < 1000
 }
+
+// Returns updates that add up to 0, but leave a 1 above a -2, or a -1 above a 2.
+fn cancelling(low: Size, is_add: Bool) -> List<Change> {
+  [change_of(low + 2, is_add)] + [low + 1, low, low].map(n => change_of(n, not is_add))
+}
+
+test "a reading takes memory for its own length, however many digits cancel" (
+  updates: List<(u16, Bool)>,
+  seed: u32,
+) {
+  var changes = updates.map(((n, is_add)) => change_of(n / 16, is_add)), rng = random.new(seed)
+  span = 1 << rng.below(56)
+  for _ in 0..rng.below(100) { changes += cancelling(rng.below(span), rng.below(2) == 0) }
+  counter = counter_of(changes)
+  bits = counter.binary().size
+
+  // A list may take twice what it needs. Besides the answer, there's one of the pages to read.
+  allowed = 2 * (bits / 8 + 8 * counter.digits.used_page_numbers().size + 64)
+  expect sim.bytes_allocated(() => { _ = counter.value() }) <= allowed
+  expect sim.bytes_allocated(() => { _ = counter.binary() }) <= allowed + 2 * (bits + 64)
+  expect sim.bytes_allocated(() => { _ = counter.sign() }) == 0
+}
