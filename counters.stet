@@ -295,7 +295,6 @@ fn magnitude(row: Digits, is_negative: Bool) -> big.Nat {
   claim result.value() == sign * row.total()
 
   var unread = row.used_page_numbers(), limbs = List<u64>(), number = 0, pending: i128 = 0
-  limbs.reserve_exact(unread.size * pages.words_per_page + 1)
   while pending != 0 or not unread.is_empty() {
     invariant limbs.size <= number and -8 <= pending <= 8  // The carry between words stays small.
     invariant row.has_no_other_pages(unread, number / pages.words_per_page)
