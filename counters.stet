@@ -204,6 +204,8 @@ pub fn Counter.compare(self, other: Counter) -> Int {
 // takes memory in proportion to the value's length, so check `width` first if that could be huge.
 pub fn Counter.value(self) -> big.Integer {
   claim result.value() == @sum()
+  claim never panics except [Digits.width, "deep recursion"]
+  claim terminates
 
   is_negative = @sign() < 0
   big.Integer.from_sign_and_magnitude(is_negative, magnitude(@digits, is_negative))
@@ -212,6 +214,8 @@ pub fn Counter.value(self) -> big.Integer {
 // Returns the value in 0s and 1s, highest first, after a minus sign if it's negative.
 pub fn Counter.binary(self) -> Text {
   claim result.bytes == binary_text(@sum())
+  claim never panics except [Digits.width, "deep recursion"]
+  claim terminates
 
   value = @value()
   limbs = value.magnitude.limbs
@@ -291,7 +295,7 @@ fn compare_rows(a: Digits, b: Digits) -> Int {
 fn magnitude(row: Digits, is_negative: Bool) -> big.Nat {
   spec sign = if is_negative { -1 } else { 1 }
 
-  proved require row.is_sound()
+  proved require row.is_sound() and sign * row.total() >= 0
   claim result.value() == sign * row.total()
 
   var unread = row.used_page_numbers(), limbs = List<u64>(), number = 0, pending: i128 = 0
@@ -300,6 +304,11 @@ fn magnitude(row: Digits, is_negative: Bool) -> big.Nat {
     invariant row.has_no_other_pages(unread, number / pages.words_per_page)
     invariant sign * row.total()
       == big.limbs_value(limbs) + (1 << (64 * number)) * (pending + sign * from_word(row, number))
+
+    // What's left is never negative, so no borrow runs on past the highest word.
+    invariant pending + sign * from_word(row, number) >= 0
+    invariant number <= digits.max_words or pending == 0
+    decreases digits.max_words + 1 - number
 
     if unread.last() is some(page) {
       if pending == 0 {
