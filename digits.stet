@@ -131,6 +131,7 @@ pub fn Digits.used_words(self, count: Place) -> Place {
   require count <= max_words
   proved require @is_sound()
   claim result <= count
+  claim result == 0 or not @is_blank((result - 1) * word_size, result * word_size)
   claim @is_blank(result * word_size, count * word_size)
 
   // Only the page that `count` ends in can be searched in vain, so this goes around at most twice.
@@ -143,6 +144,7 @@ pub fn Digits.used_words(self, count: Place) -> Place {
     start = number * words_per_page
     found = if @page(number) is some(page) { page.width(left - start) } else { 0 }
     prove @is_blank(number * page_size + found, left * word_size)
+    prove found == 0 or @cell(number * page_size + found - 1).digit != 0
     if found > 0 { return start + found.ceil_div(word_size) }
     left = @used_pages(number) * words_per_page
   }
