@@ -87,7 +87,10 @@ pub type Counter { digits: Digits }
   claim @digits.is_sound() and Plan.start(@digits).is_in_order(0)
   // No update searches the digits, or reads them in bulk.
   claim every method {
-    Digits.used_pages never called and Page.width never called and Page.word_value never called
+    Digits.used_pages never called
+      and digits.Node.used_pages never called
+      and Page.width never called
+      and Page.word_value never called
   }
 
 // Counters are equal if their values are, whatever their digits.
