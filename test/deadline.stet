@@ -6,8 +6,8 @@
 import counters { Counter }
 import random
 
-// An honest update takes under a tenth of this, and just walking the large tree takes longer.
-const deadline = 500us
+// An honest update takes under a tenth of this, and just walking the large tree takes far longer.
+const deadline = 100us
 const runs = 6
 
 data Change { exponent: Size, is_add: Bool }
