@@ -2,7 +2,10 @@
 
 ## Open questions about the spec
 - It speaks of "the stated number of digits" and states none. The package states four, as `max_rewrites`.
-- It bounds updates, and says nothing of how long the sign, a comparison or the binary value may take. Here they have no fixed bound.
+- It bounds updates, and says nothing of how long the sign, a comparison or the binary value may take. Here they have no fixed bound. The alternative is a sign in bounded time, which would need other digits or more work in each update.
+- Does the deadline cover waiting for memory? Here it doesn't: an update that reaches new places allocates, and can stall for as long as a long carry takes. The alternative is a call that sets aside a counter's places beforehand.
+- Should a counter give back memory where its digits return to 0? Here it keeps it until it's dropped. The alternative is to free blank pages, which an update would pay for.
+- What should `value` and `binary` do with a number too large for memory, such as 2^(2^56)? Here the program stops. The alternative is a limit that the caller passes, and a failure that it can catch.
 
 ## Rules that must always hold
 1. An update never rewrites more than four digits, whatever came before it.
@@ -15,4 +18,4 @@
 ## Other rules
 - A place that one update writes twice is in its record twice, and both writes count toward the four.
 - Reading a counter, by `sign`, `value` or a comparison, never changes its digits.
-- An exponent outside 0 to 2^56 is a caller's mistake, and panics.
+- An exponent outside 0 to 2^56, or a negative place, is a caller's mistake, and panics.
