@@ -1,21 +1,22 @@
 # Notes
 
 ## Open questions about the spec
-- It speaks of "the stated number of digits" and states none. The package states four, as `max_rewrites`.
-- It bounds updates, and says nothing of how long the sign, a comparison or the binary value may take. Here they have no fixed bound. The alternative is a sign in bounded time, which would need other digits or more work in each update.
-- Does the deadline cover waiting for memory? Here it doesn't: an update that reaches new places allocates, and can stall for as long as a long carry takes. The alternative is a call that sets aside a counter's places beforehand.
-- Should a counter give back memory where its digits return to 0? Here it keeps it until it's dropped. The alternative is to free blank pages, which an update would pay for.
-- What should `value` and `binary` do with a number too large for memory, such as 2^(2^56)? Here the program stops. The alternative is a limit that the caller passes, and a failure that it can catch.
+None. The owner has settled that the stated number of digits is four, and what each kind of counter may cost.
 
 ## Rules that must always hold
+These are for every counter, prepared or not, unless they say otherwise.
 1. An update never rewrites more than four digits, whatever came before it.
-2. A counter's value is always the exact sum of its updates.
-3. Two counters are equal exactly when their values are, whatever their digits.
-4. The sign and the binary value that I'm given are those of that sum.
+2. A counter's value is always the exact sum of its updates, plus its starting value if it's prepared. It never wraps.
+3. Two counters are equal exactly when their values are, whatever their digits, kinds or numbers of places.
+4. The sign, the binary value and the comparisons that I'm given are those of that sum.
 5. The record of an update leaves out no digit that it rewrote. It has the writes in order, each with the digit that it found and the one that it left.
 6. An update hides no other long job, such as a search for a repair or a copy of the digits to a larger block. The most that it copies is a page that it writes to, which is under 4 KB.
+7. Once a counter is prepared, no update and no request for its sign waits for memory, gives any back or does a long job, whatever came before. That goes for a copy of it too.
+8. A prepared counter makes the same writes, and gives the same records, as one that isn't prepared and was given the starting value a bit at a time, lowest first, and then the same updates.
 
 ## Other rules
 - A place that one update writes twice is in its record twice, and both writes count toward the four.
 - Reading a counter, by `sign`, `value` or a comparison, never changes its digits.
-- An exponent outside 0 to 2^56, or a negative place, is a caller's mistake, and panics.
+- An exponent outside 0 to 2^56, or a negative place, is a caller's mistake, and panics. So is an exponent that isn't below a prepared counter's number of places.
+- If both the number of places and the starting value are wrong, the failure is about the places.
+- A prepared counter's digit at any place that no carry has reached is 0, however high the place.
