@@ -25,6 +25,7 @@ import ./pages {
   Cell, Code, Page, code_of, digit_of, headroom, link_of, long_link, page_size, short_link,
   weight_gain, weight_of,
 }
+import ./store { Store }
 
 // The most digits that one update rewrites.
 pub const max_rewrites = 4
@@ -45,7 +46,7 @@ pub type Update { writes: Writes }
 type Writes = one([Rewrite; 1]) | two([Rewrite; 2]) | three([Rewrite; 3]) | four([Rewrite; 4])
 
 // A record that's still being written.
-type Draft { slots: [Rewrite; max_rewrites], size: Size, plan: ProofOnly<Plan> }
+type Draft<S: Store> { slots: [Rewrite; max_rewrites], size: Size, plan: ProofOnly<Plan<S>> }
   where size <= max_rewrites
 
 // Returns every write that the update made, in order. A place that it wrote twice is there twice.
@@ -264,11 +265,11 @@ const word_base: i128 = 1 << pages.word_size
 
 // Subtracts a word at a time, from the top. Two digits differ by at most 4, so once the difference
 // so far is 4 or more, all the lower places together can't undo it.
-fn compare_rows(a: Digits, b: Digits) -> Int {
+fn compare_rows(a: any Store, b: any Store) -> Int {
   proved require a.is_sound() and b.is_sound()
   claim result == sign_of(a.total() - b.total())
 
-  var difference: i128 = 0, words_left = digits.max_words, may_be_in_gap = true
+  var difference: i128 = 0, words_left = store.max_words, may_be_in_gap = true
   while words_left > 0 and -4 < difference < 4 {
     invariant difference == from_word(a, words_left) - from_word(b, words_left)
     decreases words_left
@@ -295,7 +296,7 @@ fn compare_rows(a: Digits, b: Digits) -> Int {
 
 // A word makes one 64-bit limb and a carry. Limbs of 0 are only stored once a higher one needs
 // them, so digits that cancel take no memory, however high up they are.
-fn magnitude(row: Digits, is_negative: Bool) -> big.Nat {
+fn magnitude(row: any Store, is_negative: Bool) -> big.Nat {
   spec sign = if is_negative { -1 } else { 1 }
 
   proved require row.is_sound() and sign * row.total() >= 0
@@ -310,8 +311,8 @@ fn magnitude(row: Digits, is_negative: Bool) -> big.Nat {
 
     // What's left is never negative, so no borrow runs on past the highest word.
     invariant pending + sign * from_word(row, number) >= 0
-    invariant number <= digits.max_words or pending == 0
-    decreases digits.max_words + 1 - number
+    invariant number <= store.max_words or pending == 0
+    decreases store.max_words + 1 - number
 
     if unread.last() is some(page) {
       if pending == 0 {
@@ -337,7 +338,7 @@ fn magnitude(row: Digits, is_negative: Bool) -> big.Nat {
     number += 1
   }
 
-  proof blank_words_scale(row, number, max(number, digits.max_words))
+  proof blank_words_scale(row, number, max(number, store.max_words))
   big.Nat { limbs }
 }
 
@@ -359,7 +360,7 @@ fn put_limb(edit limbs: List<u64>, at: Int, limb: u64) {
 type Step = i8 where it == 1 or it == -1
 
 // Makes any update, a cell at a time. Most take the faster way in quick.stet.
-fn update_anywhere(edit row: Digits, place: Size, step: Step) -> Update {
+fn update_anywhere<S: Store>(edit row: S, place: Size, step: Step) -> Update {
   proved require row.is_sound() and Plan.start(row).is_in_order(0)
   claim row.is_sound() and result.follows_plan(old row, row, place, step)
 
@@ -367,7 +368,7 @@ fn update_anywhere(edit row: Digits, place: Size, step: Step) -> Update {
   claim Digits.set.calls.size <= max_rewrites
   claim Digits.get.calls.size <= 3 and Digits.digit.calls.size <= 4
 
-  var record = Draft {
+  var record = Draft<S> {
     slots: [Rewrite { place: 0, before: 0, after: 0 }; max_rewrites],
     size: 0,
     plan: proof_only(:start(row)),
@@ -403,7 +404,7 @@ fn update_anywhere(edit row: Digits, place: Size, step: Step) -> Update {
 }
 
 // Whether the store and the record both have just the writes that the plan has so far.
-spec fn Draft.tracks(self, row: Digits) -> Bool {
+spec fn Draft.tracks(self, row: S) -> Bool {
   opaque
 
   row.is_sound() and @plan.is_stored_in(row) and @plan.is_recorded_in(@slots[..@size])
@@ -423,7 +424,7 @@ fn Draft.finish(self) -> Update {
 }
 
 // Repairs the 2 at the end of the run that starts just above this place, if there's such a run.
-fn repair_above(edit row: Digits, place: Place, step: Step, edit record: Draft) {
+fn repair_above<S: Store>(edit row: S, place: Place, step: Step, edit record: Draft<S>) {
   proved require record.tracks(row) and record.size <= max_rewrites - 2
   proved require record.plan.is_in_order(place + 1)
   claim record.tracks(row) and old record.size <= record.size <= old record.size + 2
@@ -439,7 +440,7 @@ fn repair_above(edit row: Digits, place: Place, step: Step, edit record: Draft) 
 }
 
 // Clears a digit, and adds one to the next.
-fn carry(edit row: Digits, place: Place, before: Digit, step: Step, edit record: Draft) {
+fn carry<S: Store>(edit row: S, place: Place, before: Digit, step: Step, edit record: Draft<S>) {
   proved require record.tracks(row) and record.size <= max_rewrites - 2
   proved require before == record.plan.digit(place)
   proved require place == Int.max_value() or record.plan.digit(place + 1) != 2 * step
@@ -451,7 +452,7 @@ fn carry(edit row: Digits, place: Place, before: Digit, step: Step, edit record:
 }
 
 // Adds one to a digit that has room for it. A new 1 joins any run above it, and so shares its end.
-fn bump(edit row: Digits, place: Place, step: Step, edit record: Draft) {
+fn bump<S: Store>(edit row: S, place: Place, step: Step, edit record: Draft<S>) {
   proved require record.tracks(row) and record.size < max_rewrites
   proved require record.plan.digit(place) != 2 * step
   claim record.tracks(row) and record.size == old record.size + 1
@@ -464,7 +465,7 @@ fn bump(edit row: Digits, place: Place, step: Step, edit record: Draft) {
 }
 
 // Every write of `update_anywhere` comes through here, so the record can't miss one.
-fn write(edit row: Digits, rewrite: Rewrite, link: Place, edit record: Draft) {
+fn write<S: Store>(edit row: S, rewrite: Rewrite, link: Place, edit record: Draft<S>) {
   proved require record.tracks(row) and record.size < max_rewrites
   proved require rewrite.before == record.plan.digit(rewrite.place)
   claim record.tracks(row) and record.size == old record.size + 1

@@ -4,19 +4,17 @@
 // the whole gap with zeros. Either would spoil a deadline just as a long carry does. Here, a write
 // visits a few nodes on each level at most.
 
-part proofs/region, proofs/worth
+part proofs/paged, proofs/region
 
 import ./pages { Cell, Digit, Page, Place, page_size, word_size, words_per_page }
+import ./store { Store, max_pages, max_words, zeros_are_worthless }
 
 // A shelf has 64 pages, and a table has 64 children. A region is the pages under a table of
 // shelves.
 const bits_per_level = 6
 const pages_per_region = 64 * 64
 
-// It takes this many words or pages to hold every place that an Int can number, and this many
-// levels of tables to reach them.
-pub const max_words = 1 << 57
-const max_pages = max_words / words_per_page
+// It takes this many levels of tables to reach every place that an Int can number.
 const max_height = 8
 
 type Slot = Int where 0 <= it < 64
@@ -51,34 +49,96 @@ pub fn Digits.new() -> Digits {
   blank
 }
 
-pub inline fn Digits.get(self, place: Place) -> Cell {
-  proved require @is_sound()
-  claim result == @cell(place)
+pub Digits is Store {
+  inline fn get(self, place: Place) -> Cell {
+    page = @page(place / page_size) else return Cell {}
+    page.get(place % page_size)
+  }
 
-  page = @page(place / page_size) else return Cell {}
-  page.get(place % page_size)
-}
+  inline fn digit(self, place: Place) -> Digit {
+    page = @page(place / page_size) else return 0
+    page.digit(place % page_size)
+  }
 
-// Does what `get` does, but never has to look up a long link.
-pub inline fn Digits.digit(self, place: Place) -> Digit {
-  claim result == @cell(place).digit
+  fn set(edit self, place: Place, cell: Cell) {
+    number = place / page_size
+    if number == 0 {
+      @first.set(place, cell)
+    } else {
+      if number / pages_per_region != @open_number { @turn_to(number / pages_per_region) }
+      @open.set(number % pages_per_region, place % page_size, cell)
+    }
+  }
 
-  page = @page(place / page_size) else return 0
-  page.digit(place % page_size)
-}
+  fn width(self) -> Int {
+    number = @used_pages(max_pages) - 1
+    if number < 0 { return 0 }
+    page = @page(number) else never
+    proof pages.used_page_has_a_digit(page)
+    (number * page_size).checked_add(page.width(words_per_page))
+      else panic("the highest place is blank")
+  }
 
-pub fn Digits.set(edit self, place: Place, cell: Cell) {
-  proved require @is_sound()
-  claim @is_sound()
-  claim @cell(place) == cell
-  claim every other: Place { other == place or @cell(other) == (old self).cell(other) }
+  fn used_words(self, count: Place) -> Place {
+    // Only the page that `count` ends in can be searched in vain, so this goes around at most
+    // twice.
+    var left = count
+    while left > 0 {
+      invariant left <= count and @is_blank(left * word_size, count * word_size)
+      decreases left
 
-  number = place / page_size
-  if number == 0 {
-    @first.set(place, cell)
-  } else {
-    if number / pages_per_region != @open_number { @turn_to(number / pages_per_region) }
-    @open.set(number % pages_per_region, place % page_size, cell)
+      number = (left - 1) / words_per_page
+      start = number * words_per_page
+      found = if @page(number) is some(page) { page.width(left - start) } else { 0 }
+      prove @is_blank(number * page_size + found, left * word_size)
+      prove found == 0 or @cell(number * page_size + found - 1).digit != 0
+      if found > 0 { return start + found.ceil_div(word_size) }
+      left = @used_pages(number) * words_per_page
+    }
+
+    0
+  }
+
+  fn used_page_numbers(self) -> List<Size> {
+    var numbers = List<Size>(), count = @used_pages(max_pages)
+    while count > 0 {
+      decreases count
+
+      numbers.push(count - 1)
+      count = @used_pages(count - 1)
+    }
+
+    numbers
+  }
+
+  fn word_value(self, number: Place) -> i128 {
+    spec start = number * word_size
+
+    if number >= max_words { return 0 }
+    page = @page(number / words_per_page) else {
+      proof zeros_are_worthless(self, start, start + word_size)
+      return 0
+    }
+
+    proof worth_on_one_page(
+      self,
+      number / words_per_page,
+      start % page_size,
+      start % page_size + word_size,
+    )
+    page.word_value(number % words_per_page)
+  }
+
+  spec fn cell(self, place: Int) -> Cell {
+    opaque
+
+    if place < 0 { return Cell {} }
+    @contents(place / page_size).cell(place % page_size)
+  }
+
+  // Whether every page's weight and every `used` bit is right, which the searches rely on.
+  spec fn is_sound(self) -> Bool {
+    @first.is_sound() and @open.is_sound(1) and @root.is_sound(@height) and @has_no_hidden_digits()
   }
 }
 
@@ -107,88 +167,6 @@ pub fn Digits.mark_blank(edit self, place: Size) {
   shelf.used = with_bit(shelf.used, number % 64, false)
   is_used = shelf.used != 0
   region.used = with_bit(region.used, number / 64 % 64, is_used)
-}
-
-// Returns one more than the highest place whose digit isn't 0, or 0 if there's no such place.
-pub fn Digits.width(self) -> Int {
-  proved require @is_sound()
-  claim result == 0 or (result > 0 and @cell(result - 1).digit != 0)
-  claim every place: Place {
-    if place >= result { @cell(place).digit == 0 }
-  }
-
-  number = @used_pages(max_pages) - 1
-  if number < 0 { return 0 }
-  page = @page(number) else never
-  proof pages.used_page_has_a_digit(page)
-  (number * page_size).checked_add(page.width(words_per_page))
-    else panic("the highest place is blank")
-}
-
-// Takes the lowest `count` words, drops those at the top that are all 0, and returns how many
-// remain.
-pub fn Digits.used_words(self, count: Place) -> Place {
-  require count <= max_words
-  proved require @is_sound()
-  claim result <= count
-  claim result == 0 or not @is_blank((result - 1) * word_size, result * word_size)
-  claim @is_blank(result * word_size, count * word_size)
-
-  // Only the page that `count` ends in can be searched in vain, so this goes around at most twice.
-  var left = count
-  while left > 0 {
-    invariant left <= count and @is_blank(left * word_size, count * word_size)
-    decreases left
-
-    number = (left - 1) / words_per_page
-    start = number * words_per_page
-    found = if @page(number) is some(page) { page.width(left - start) } else { 0 }
-    prove @is_blank(number * page_size + found, left * word_size)
-    prove found == 0 or @cell(number * page_size + found - 1).digit != 0
-    if found > 0 { return start + found.ceil_div(word_size) }
-    left = @used_pages(number) * words_per_page
-  }
-
-  0
-}
-
-// Returns the numbers of the pages that have a digit other than 0, highest first.
-pub fn Digits.used_page_numbers(self) -> List<Size> {
-  proved require @is_sound()
-  claim @has_no_other_pages(result, 0)
-
-  var numbers = List<Size>(), count = @used_pages(max_pages)
-  while count > 0 {
-    decreases count
-
-    numbers.push(count - 1)
-    count = @used_pages(count - 1)
-  }
-
-  numbers
-}
-
-// Returns the number that one word's digits make by themselves.
-pub fn Digits.word_value(self, number: Place) -> i128 {
-  spec start = number * word_size
-
-  proved require @is_sound()
-  claim result == if number < max_words { @worth(start, start + word_size) } else { 0 }
-  claim -(1 << 66) < result < 1 << 66
-
-  if number >= max_words { return 0 }
-  page = @page(number / words_per_page) else {
-    proof zeros_are_worthless(self, start, start + word_size)
-    return 0
-  }
-
-  proof worth_on_one_page(
-    self,
-    number / words_per_page,
-    start % page_size,
-    start % page_size + word_size,
-  )
-  page.word_value(number % words_per_page)
 }
 
 fn pages_under(height: Height) -> Int { 64 << (bits_per_level * height) }
@@ -442,35 +420,6 @@ fn with_bit(bits: u64, at: Slot, is_set: Bool) -> u64 {
 
 // The claims above are written in terms of these definitions, which are never compiled.
 
-pub spec fn Digits.cell(self, place: Int) -> Cell {
-  opaque
-
-  if place < 0 { return Cell {} }
-  @contents(place / page_size).cell(place % page_size)
-}
-
-// Whether every digit in start..end is 0.
-pub spec fn Digits.is_blank(self, start: Int, end: Int) -> Bool {
-  every place: Place {
-    if start <= place < end { @cell(place).digit == 0 }
-  }
-}
-
-// Whether the list, highest first, has every page from `lowest` up that has a digit other than 0.
-pub spec fn Digits.has_no_other_pages(self, numbers: [Size], lowest: Int) -> Bool {
-  (every at, number in numbers {
-    lowest <= number < max_pages and every earlier in 0..at { numbers[earlier] > number }
-  })
-    and every place: Place {
-      if place / page_size >= lowest and @cell(place).digit != 0 { numbers.has(place / page_size) }
-    }
-}
-
-// Whether every page's weight and every `used` bit is right, which the searches rely on.
-pub spec fn Digits.is_sound(self) -> Bool {
-  @first.is_sound() and @open.is_sound(1) and @root.is_sound(@height) and @has_no_hidden_digits()
-}
-
 // Whether the gaps that the first page and the open region leave are blank.
 spec fn Digits.has_no_hidden_digits(self) -> Bool {
   (@open_number != 0 or not @open.contents(1, 0).is_used()) and every number: Place {
@@ -497,20 +446,6 @@ spec fn Node.is_sound(self, height: Height) -> Bool {
         and has_bit(table.used, at) == table.children[at].is_used()
     }
   }
-}
-
-// The number that the digits in start..end make by themselves.
-pub spec fn Digits.worth(self, start: Int, end: Int) -> Int {
-  decreases end - start
-
-  if start >= end { 0 } else { @cell(start).digit + 2 * @worth(start + 1, end) }
-}
-
-// The number that all the digits make.
-pub spec fn Digits.total(self) -> Int {
-  opaque
-
-  @worth(0, max_words * word_size)
 }
 
 pub spec fn Digits.contents(self, number: Int) -> Page {

@@ -4,11 +4,11 @@
 part of counters
 
 // Some digits, and the writes that have been made to them so far.
-spec type Plan = start(Digits) | then(Plan, Write)
+spec type Plan<S: Store> = start(S) | then(Plan<S>, Write)
 
 spec data Write { place: Int, after: Int, link: Int } where link >= 0
 
-spec fn Plan.update(self, place: Int, step: Step) -> Plan {
+spec fn Plan.update(self, place: Int, step: Step) -> Plan<S> {
   before = @digit(place)
   if before == 0 {
     @repair_above(place, step).write(place, step, 0)
@@ -21,20 +21,20 @@ spec fn Plan.update(self, place: Int, step: Step) -> Plan {
   }
 }
 
-spec fn Plan.repair_above(self, place: Int, step: Step) -> Plan {
+spec fn Plan.repair_above(self, place: Int, step: Step) -> Plan<S> {
   end = place + 1 + @link(place + 1)
   if @digit(place + 1) * step > 0 and @digit(end) == 2 * step { @carry(end, step) } else { self }
 }
 
-spec fn Plan.carry(self, place: Int, step: Step) -> Plan {
+spec fn Plan.carry(self, place: Int, step: Step) -> Plan<S> {
   @write(place, 0, 0).bump(place + 1, step)
 }
 
-spec fn Plan.bump(self, place: Int, step: Step) -> Plan {
+spec fn Plan.bump(self, place: Int, step: Step) -> Plan<S> {
   @write(place, @digit(place) + step, if @digit(place) == 0 { @link(place + 1) + 1 } else { 0 })
 }
 
-spec fn Plan.write(self, place: Int, after: Int, link: Int) -> Plan {
+spec fn Plan.write(self, place: Int, after: Int, link: Int) -> Plan<S> {
   require link >= 0
 
   :then(self, Write { place, after, link })
@@ -57,13 +57,13 @@ spec fn Plan.link(self, place: Int) -> Int {
 }
 
 // Whether an update made just the planned writes, and this is their record.
-spec fn Update.follows_plan(self, before: Digits, after: Digits, place: Int, step: Step) -> Bool {
+spec fn Update.follows_plan<S: Store>(self, before: S, after: S, place: Int, step: Step) -> Bool {
   plan = Plan.start(before).update(place, step)
   plan.is_stored_in(after) and plan.is_recorded_in(@rewrites())
 }
 
 // Whether the store holds what the writes leave.
-spec fn Plan.is_stored_in(self, row: Digits) -> Bool {
+spec fn Plan.is_stored_in(self, row: S) -> Bool {
   every place: Place {
     row.cell(place).digit == @digit(place) and row.cell(place).link == @link(place)
   }

@@ -147,7 +147,7 @@ inline fn bump_code(
 ) -> Rewrite {
   proved require 0 <= at < codes.size - 1 and link_of(codes[at + 1]) + 1 < long_link
   proved require digit_of(codes[at]) != 2 * step and gain.abs() <= 100 and at < headroom
-  claim every plan: Plan {
+  claim every plan: Plan<Digits> {
     if plan.is_shown_in(old codes, place) {
       plan.bump(place + at, step).is_shown_in(codes, place)
         and result.before == plan.digit(place + at)
@@ -178,7 +178,7 @@ inline fn write_code(
   change: Digit,
 ) -> Rewrite {
   proved require 0 <= at < codes.size and digit_of(codes[at]) == before
-  claim every plan: Plan {
+  claim every plan: Plan<Digits> {
     if plan.is_shown_in(old codes, place) {
       plan.write(place + at, before + change, 0).is_shown_in(codes, place)
         and result.before == plan.digit(place + at)

@@ -1,9 +1,9 @@
 // Proves what an update does to the sum and the digits, given that it follows the plan.
 part of counters
 
-proof fn planned_update_is_right(
-  before: Digits,
-  after: Digits,
+proof fn planned_update_is_right<S: Store>(
+  before: S,
+  after: S,
   place: Size,
   step: Step,
   record: Update,
@@ -24,7 +24,7 @@ proof fn planned_update_is_right(
   record_has_every_change(plan, record.rewrites())
 }
 
-spec fn Plan.origin(self) -> Digits {
+spec fn Plan.origin(self) -> S {
   match self {
     :start(row) => row
     :then(earlier, _) => earlier.origin()
@@ -44,7 +44,7 @@ spec fn Plan.worth(self, start: Int) -> Int {
   if start >= no_end { 0 } else { @digit(start) + 2 * @worth(start + 1) }
 }
 
-proof fn update_gains_its_power(row: Digits, place: Size, step: Step) {
+proof fn update_gains_its_power<S: Store>(row: S, place: Size, step: Step) {
   spec plan = Plan.start(row)
 
   claim plan.update(place, step).gain() == step * (1 << place)
@@ -54,14 +54,14 @@ proof fn update_gains_its_power(row: Digits, place: Size, step: Step) {
   repair_gains_nothing(plan.bump(place + 1, step), place, step)
 }
 
-proof fn repair_gains_nothing(plan: Plan, place: Size, step: Step) {
+proof fn repair_gains_nothing<S: Store>(plan: Plan<S>, place: Size, step: Step) {
   spec after = plan.repair_above(place, step)
 
   claim after.gain() == plan.gain() and after.digit(place) == plan.digit(place)
   claim identical(after.origin(), plan.origin())
 }
 
-proof fn total_has_gain(plan: Plan, record: [Rewrite]) {
+proof fn total_has_gain<S: Store>(plan: Plan<S>, record: [Rewrite]) {
   require plan.is_recorded_in(record)
   claim plan.worth(0) == plan.origin().total() + plan.gain()
 
@@ -73,7 +73,7 @@ proof fn total_has_gain(plan: Plan, record: [Rewrite]) {
   }
 }
 
-proof fn one_write_changes_worth(plan: Plan, write: Write, start: Int) {
+proof fn one_write_changes_worth<S: Store>(plan: Plan<S>, write: Write, start: Int) {
   claim Plan.then(plan, write).worth(start) - plan.worth(start)
     == if start <= write.place < no_end {
       (write.after - plan.digit(write.place)) * (1 << (write.place - start))
@@ -86,7 +86,7 @@ proof fn one_write_changes_worth(plan: Plan, write: Write, start: Int) {
   if start < no_end { one_write_changes_worth(plan, write, start + 1) }
 }
 
-proof fn stored_worth(plan: Plan, row: Digits, start: Int) {
+proof fn stored_worth<S: Store>(plan: Plan<S>, row: S, start: Int) {
   require start >= 0, plan.is_stored_in(row)
   claim plan.worth(start) == row.worth(start, no_end)
   decreases no_end - start
@@ -94,7 +94,7 @@ proof fn stored_worth(plan: Plan, row: Digits, start: Int) {
   if start < no_end { stored_worth(plan, row, start + 1) }
 }
 
-proof fn record_has_every_change(plan: Plan, record: [Rewrite]) {
+proof fn record_has_every_change<S: Store>(plan: Plan<S>, record: [Rewrite]) {
   require plan.is_recorded_in(record)
   claim every place: Place {
     record.any(each => each.place == place)
@@ -127,7 +127,7 @@ spec fn Plan.has_idle_write(self) -> Bool {
     and (write.after == earlier.digit(write.place) or earlier.has_idle_write())
 }
 
-proof fn update_is_never_idle(row: Digits, place: Size, step: Step) {
+proof fn update_is_never_idle<S: Store>(row: S, place: Size, step: Step) {
   spec plan = Plan.start(row)
 
   claim not plan.update(place, step).has_idle_write()
@@ -135,12 +135,12 @@ proof fn update_is_never_idle(row: Digits, place: Size, step: Step) {
   repair_is_never_idle(plan, place, step)
 }
 
-proof fn repair_is_never_idle(plan: Plan, place: Size, step: Step) {
+proof fn repair_is_never_idle<S: Store>(plan: Plan<S>, place: Size, step: Step) {
   claim plan.repair_above(place, step).has_idle_write() == plan.has_idle_write()
   claim plan.repair_above(place, step).digit(place) == plan.digit(place)
 }
 
-proof fn record_replays(plan: Plan, before: Counter, record: [Rewrite]) {
+proof fn record_replays(plan: Plan<Digits>, before: Counter, record: [Rewrite]) {
   require plan.is_recorded_in(record),
     identical(plan.origin(), before.digits),
     not plan.has_idle_write()

@@ -26,7 +26,7 @@ spec fn Plan.is_in_order(self, lowest: Int) -> Bool {
   }
 }
 
-spec fn Plan.agrees_with(self, other: Plan, start: Int, end: Int) -> Bool {
+spec fn Plan.agrees_with(self, other: Plan<S>, start: Int, end: Int) -> Bool {
   every place: Place {
     if start <= place < end {
       @digit(place) == other.digit(place) and @link(place) == other.link(place)
@@ -36,7 +36,7 @@ spec fn Plan.agrees_with(self, other: Plan, start: Int, end: Int) -> Bool {
 
 const no_end: i128 = 1 << 63
 
-proof fn update_keeps_order(plan: Plan, place: Size, step: Step) {
+proof fn update_keeps_order<S: Store>(plan: Plan<S>, place: Size, step: Step) {
   require plan.is_in_order(0)
   claim plan.update(place, step).is_in_order(0)
 
@@ -60,7 +60,7 @@ proof fn update_keeps_order(plan: Plan, place: Size, step: Step) {
 }
 
 // What the general code needs of the rules, on its way through each case.
-proof fn update_has_room(plan: Plan, place: Size, step: Step) {
+proof fn update_has_room<S: Store>(plan: Plan<S>, place: Size, step: Step) {
   require plan.is_in_order(0)
   claim plan.is_in_order(place + 1) and plan.repair_above(place, step).digit(place + 1) != 2 * step
   claim plan.repair_above(place, step).digit(place) == plan.digit(place)
@@ -71,7 +71,7 @@ proof fn update_has_room(plan: Plan, place: Size, step: Step) {
   if plan.digit(place) == 2 * step { bump_keeps_order(plan, place + 1, step) }
 }
 
-proof fn repair_keeps_order(plan: Plan, place: Size, step: Step) {
+proof fn repair_keeps_order<S: Store>(plan: Plan<S>, place: Size, step: Step) {
   spec after = plan.repair_above(place, step)
 
   require plan.is_in_order(place + 1)
@@ -86,7 +86,7 @@ proof fn repair_keeps_order(plan: Plan, place: Size, step: Step) {
   }
 }
 
-proof fn carry_keeps_order(plan: Plan, place: Int, step: Step) {
+proof fn carry_keeps_order<S: Store>(plan: Plan<S>, place: Int, step: Step) {
   spec after = plan.carry(place, step)
 
   require place >= 0, plan.is_in_order(place + 1), not plan.starts_run(place + 1, step)
@@ -97,7 +97,7 @@ proof fn carry_keeps_order(plan: Plan, place: Int, step: Step) {
   bump_keeps_order(plan.write(place, 0, 0), place + 1, step)
 }
 
-proof fn bump_keeps_order(plan: Plan, place: Int, step: Step) {
+proof fn bump_keeps_order<S: Store>(plan: Plan<S>, place: Int, step: Step) {
   spec after = plan.bump(place, step)
 
   require place >= 0, plan.is_in_order(place), not plan.starts_run(place, step)
@@ -107,7 +107,7 @@ proof fn bump_keeps_order(plan: Plan, place: Int, step: Step) {
   order_holds_above(plan, after, place, place + 1)
 }
 
-proof fn write_leaves_above(plan: Plan, place: Int, digit: Int) {
+proof fn write_leaves_above<S: Store>(plan: Plan<S>, place: Int, digit: Int) {
   spec after = plan.write(place, digit, 0)
 
   require place >= 0, -2 <= digit <= 2, plan.is_in_order(place + 1)
@@ -121,7 +121,7 @@ proof fn write_leaves_above(plan: Plan, place: Int, digit: Int) {
 }
 
 // The runs from one place up don't depend on anything below it.
-proof fn order_holds_above(before: Plan, after: Plan, lowest: Int, place: Int) {
+proof fn order_holds_above<S: Store>(before: Plan<S>, after: Plan<S>, lowest: Int, place: Int) {
   require 0 <= lowest <= place
   require before.is_in_order(lowest), after.agrees_with(before, place, no_end)
   require after.is_in_range()
@@ -136,7 +136,7 @@ proof fn order_holds_above(before: Plan, after: Plan, lowest: Int, place: Int) {
 }
 
 // If no run reaches up to a place or through it, the rules hold on each side of it separately.
-proof fn order_extends_down(before: Plan, after: Plan, lowest: Int, place: Int) {
+proof fn order_extends_down<S: Store>(before: Plan<S>, after: Plan<S>, lowest: Int, place: Int) {
   require 0 <= lowest <= place
   require before.is_in_order(lowest), after.agrees_with(before, 0, place)
   require after.is_in_order(place + 1)
@@ -149,7 +149,7 @@ proof fn order_extends_down(before: Plan, after: Plan, lowest: Int, place: Int) 
 }
 
 // A 2 links to itself, and there's no other just above it, or above a 1 that's just above it.
-proof fn twos_are_apart(plan: Plan, lowest: Int, place: Place, step: Step) {
+proof fn twos_are_apart<S: Store>(plan: Plan<S>, lowest: Int, place: Place, step: Step) {
   require plan.is_in_order(lowest), lowest <= place, plan.digit(place) == 2 * step
   claim plan.link(place) == 0
   claim place + 1 >= no_end or plan.digit(place + 1) != 2 * step

@@ -31,7 +31,7 @@ spec fn Plan.holds(self, place: Int, cell: Cell) -> Bool {
 }
 
 // Whether this page holds all that the plan has written to the row.
-spec fn Plan.is_on_page(self, page: Page, number: Int, row: Digits) -> Bool {
+spec fn Plan.is_on_page(self, page: Page, number: Int, row: S) -> Bool {
   every place: Place {
     @holds(
       place,
@@ -82,7 +82,7 @@ proof fn window_keeps_weight(before: [Code], after: [Code], slot: Int, gain: Int
   claim weight_of(after) == weight_of(before) + gain
 }
 
-proof fn window_is_enough(plan: Plan, row: Digits, page: Page, place: Size) {
+proof fn window_is_enough(plan: Plan<Digits>, row: Digits, page: Page, place: Size) {
   spec before = row.contents(place / page_size)
   spec slot = place % page_size
 
@@ -96,7 +96,7 @@ proof fn window_is_enough(plan: Plan, row: Digits, page: Page, place: Size) {
   claim plan.is_on_page(page, place / page_size, row)
 }
 
-proof fn one_page_is_enough(plan: Plan, before: Digits, after: Digits, number: Size) {
+proof fn one_page_is_enough(plan: Plan<Digits>, before: Digits, after: Digits, number: Size) {
   require plan.is_on_page(after.contents(number), number, before)
   require every other: Place {
     other == number or identical(after.contents(other), before.contents(other))
