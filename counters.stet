@@ -17,10 +17,11 @@ pub module
 
 must only panic explicitly
 
-part plan, proofs/binary, proofs/laws, proofs/runs, proofs/window, proofs/words, quick
+part plan, prepared, proofs/binary, proofs/laws, proofs/runs, proofs/window, proofs/words, quick
 
 import big
 import ./digits { Digits }
+import ./flat { FlatDigits }
 import ./pages {
   Cell, Code, Page, code_of, digit_of, headroom, link_of, long_link, page_size, short_link,
   weight_gain, weight_of,

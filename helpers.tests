@@ -5,6 +5,12 @@ import ./counters { Counter, Update }
 
 pub type Change = add(Size) | subtract(Size)
 
+pub fn Change.exponent(self) -> Size {
+  match self {
+    :add(exponent) | :subtract(exponent) => exponent
+  }
+}
+
 pub fn apply(edit counter: Counter, change: Change) -> ignorable Update {
   match change {
     :add(exponent) => counter.add_power(exponent)

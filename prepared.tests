@@ -1,0 +1,164 @@
+import big
+import random
+import sim
+import tasks
+import ./helpers {
+  Change, apply, change_of, changes_near_edges, counter_of, plain_apply, random_changes,
+}
+
+fn integer(n: Int) -> big.Integer { big.Integer.from_int(n) }
+fn power_of_two(exponent: Size) -> big.Integer { integer(1).shl(exponent) }
+
+fn PreparedCounter.apply(edit self, change: Change) -> ignorable Update {
+  match change {
+    :add(exponent) => @add_power(exponent)
+    :subtract(exponent) => @subtract_power(exponent)
+  }
+}
+
+// Returns the updates that give a counter this value a bit at a time, lowest first.
+fn bit_by_bit(start: big.Integer) -> List<Change> {
+  List
+    .filled_by(start.magnitude.bit_length(), n => n)
+    .filter(n => start.magnitude.has_bit(n))
+    .map(n => change_of(n, not start.negative))
+}
+
+// Returns a number below 2^places, with long stretches of 1s and of 0s.
+fn random_start(seed: u32, places: Size) -> big.Integer {
+  var rng = random.new(seed), start = integer(0)
+  for _ in 0..rng.below(8) {
+    start = start.bit_xor(power_of_two(rng.below(places + 1)).sub_int(1))
+  }
+
+  if rng.below(2) == 0 { start.neg() } else { start }
+}
+
+// Checks each update against a counter that isn't prepared, and against a big integer.
+fn expect_same_as_unprepared(places: Size, start: big.Integer, changes: [Change]) {
+  var prepared = PreparedCounter.new(places, start), counter = counter_of(bit_by_bit(start))
+  var sum = copy start
+  expect prepared.sign() == sum.sign() and prepared.width() == counter.width()
+  for change in changes {
+    record = prepared.apply(change)
+    expect record.rewrites() == apply(edit counter, change).rewrites()
+    sum = plain_apply(sum, change)
+    expect prepared.sign() == sum.sign() and prepared.width() == counter.width()
+  }
+
+  for place in 0..places + 100 {
+    expect prepared.digits.get(place) == counter.digits.get(place)
+  }
+}
+
+test "a countdown from 5 runs out, and goes below 0" {
+  var timer = PreparedCounter.new(8, integer(5))
+  expect List.filled_by(4, place => timer.digit(place)) == [1, 0, 1, 0]
+  for sign in [1, 1, 1, 1, 0] {
+    timer.subtract_power(0)
+    expect timer.sign() == sign
+  }
+
+  expect timer.subtract_power(0).rewrites() == [
+    Rewrite { place: 1, before: -2, after: 0 },
+    Rewrite { place: 2, before: 1, after: 0 },
+    Rewrite { place: 0, before: 0, after: -1 },
+  ]
+
+  expect timer.sign() == -1
+}
+
+test "a negative start has negative digits" {
+  var counter = PreparedCounter.new(4, integer(-13))
+  expect List.filled_by(5, place => counter.digit(place)) == [-1, 0, -1, -1, 0]
+  expect counter.add_power(3).rewrites() == [Rewrite { place: 3, before: -1, after: 0 }]
+  expect counter.digit(Int.max_value()) == 0
+}
+
+test "a start has to be less than 2^places away from 0" {
+  places = each(1, 4, 63, 64, 65, 128)
+  sign = each(1, -1)
+  largest = PreparedCounter.new(places, power_of_two(places).sub_int(1).mul_int(sign))
+  expect largest.places == places and largest.width() == places and largest.sign() == sign
+  expect PreparedCounter.new(places, power_of_two(places).mul_int(sign)) fails :start_out_of_range
+}
+
+test "there are from 1 to 2^28 places" {
+  places = each(0, (1 << 28) + 1, -1, Int.min_value(), Int.max_value())
+  expect PreparedCounter.new(places, integer(each(0, 1))) fails :places_out_of_range
+}
+
+fn panics(change: Change) -> Bool {
+  _ = tasks.isolated(() => {
+    var counter = PreparedCounter.new(4, integer(0))
+    counter.apply(change)
+  }) catch tasks.StopReport(_) {
+    return true
+  }
+
+  false
+}
+
+test "an exponent that isn't below the places is a caller's mistake" {
+  sim.allow_panics(1)
+  is_add = each(true, false)
+  expect not panics(change_of(3, is_add))
+  expect panics(change_of(each(4, 5, 1 << 56), is_add))
+}
+
+test "a carry goes past the places" {
+  var counter = PreparedCounter.new(4, integer(15))
+  expect counter.add_power(0).rewrites()
+    == [Rewrite { place: 0, before: 1, after: 0 }, Rewrite { place: 1, before: 1, after: 2 }]
+
+  expect sim.bytes_allocated(() => {
+    for _ in 0..1000 { counter.add_power(3) }
+  }) == 0
+
+  expect counter.width() > 4
+}
+
+test "random updates make the writes that a counter that isn't prepared makes" (seed: u32) {
+  changes = random_changes(seed, 200)
+  places = 1 + (changes.map(change => change.exponent()).max() else 0)
+  expect_same_as_unprepared(places, random_start(seed, places), changes)
+}
+
+test "so do sweeps that make long runs and long links" (seed: u32) {
+  // Place 512 is at the edge of a group of summaries.
+  changes = changes_near_edges(seed, 10)
+    .map(each => { change_of((each.exponent() + 448) % 600, each is :add(_)) })
+  expect_same_as_unprepared(600, random_start(seed, 600), changes)
+}
+
+test "the sign is right while a value is taken down to nothing from the top" (seed: u32) {
+  start = random_start(seed, 600).add_int(1)
+  var rng = random.new(seed), left = copy start, changes = List<Change>()
+
+  // Each update takes away the highest bit, or overshoots it, so that the digits cancel.
+  while not left.is_zero() {
+    change = change_of(left.magnitude.bit_length() - 1 + rng.below(4) / 3, left.negative)
+    left = plain_apply(left, change)
+    changes.push(change)
+  }
+
+  expect_same_as_unprepared(602, start, changes + [:subtract(0), :add(0), :add(0)])
+}
+
+test "a copy is prepared too, and doesn't change its original" {
+  places = 3000
+  original = PreparedCounter.new(places, integer(0))
+  var copied = copy original
+  up = List.filled_by(places, n => Change.add(n))
+  changes = up + up.reversed() + [:add(0)]
+  bytes = sim.bytes_allocated(() => {
+    for change in changes {
+      copied.apply(change)
+      _ = copied.sign()
+    }
+  })
+
+  expect bytes == 0 and copied.sign() == 1
+  expect original.sign() == 0 and original.width() == 0
+  expect_same_as_unprepared(places, integer(0), changes)
+}
