@@ -63,9 +63,10 @@ pub inline fn Update.rewrites(self) -> [Rewrite] {
 }
 
 // For claims: whether every digit and link that the record doesn't list is as it was.
-pub spec fn Update.covers(self, before: Counter, after: Counter) -> Bool {
+pub spec fn Update.covers<C: AnyCounter>(self, before: C, after: C) -> Bool {
   every place: Place {
-    @lists(place) or after.digits.cell(place) == before.digits.cell(place)
+    @lists(place)
+      or (after.digit(place) == before.digit(place) and after.link(place) == before.link(place))
   }
 }
 
@@ -73,16 +74,42 @@ spec fn Update.lists(self, place: Int) -> Bool { @rewrites().any(each => each.pl
 
 // For claims: whether making the record's writes in order turns one counter's digits into the
 // other's, and each write changes the digit that it says it found.
-pub spec fn Update.replays(self, before: Counter, after: Counter) -> Bool {
+pub spec fn Update.replays<C: AnyCounter>(self, before: C, after: C) -> Bool {
   (every at, write in @rewrites() {
-    write.before == before.digit_after(@rewrites()[..at], write.place)
+    write.before == digit_after(before, @rewrites()[..at], write.place)
       and write.after != write.before
-  }) and every place: Place { after.digit(place) == before.digit_after(@rewrites(), place) }
+  })
+    and every place: Place {
+      after.digit(place) == digit_after(before, @rewrites(), place)
+    }
+}
+
+pub spec fn digit_after(counter: any AnyCounter, writes: [Rewrite], place: Place) -> Digit {
+  last = writes.last() else return counter.digit(place)
+  if last.place == place { return last.after }
+  digit_after(counter, writes[..writes.size - 1], place)
 }
 
 pub spec fn Counter.digit_after(self, writes: [Rewrite], place: Place) -> Digit {
-  last = writes.last() else return @digit(place)
-  if last.place == place { last.after } else { @digit_after(writes[..writes.size - 1], place) }
+  digit_after(self, writes, place)
+}
+
+// A Counter or a PreparedCounter.
+pub trait AnyCounter {
+  // Returns the digit as it's stored, which depends on the order of the updates as well as their
+  // sum.
+  digit(self, place: Place) -> Digit uses nothing
+
+  // For claims: the link that's stored beside a digit.
+  spec link(self, place: Place) -> Int
+
+  // For claims: the exact number that the digits stand for.
+  spec sum(self) -> Int
+
+  // This is how `compare` reaches the other counter's digits. Callers have no store to pass it.
+  compare_from(self, row: any Store) -> Int uses nothing
+    proved require row.is_sound()
+    claim result == sign_of(row.total() - @sum())
 }
 
 pub type Counter { digits: Digits }
@@ -104,8 +131,12 @@ Counter is Equal {
   }
 }
 
-// For claims: the exact number that the digits stand for.
-pub spec fn Counter.sum(self) -> Int { @digits.total() }
+pub Counter is AnyCounter {
+  fn digit(self, place: Place) -> Digit { @digits.digit(place) }
+  spec fn link(self, place: Place) -> Int { @digits.cell(place).link }
+  spec fn sum(self) -> Int { @digits.total() }
+  fn compare_from(self, row: any Store) -> Int { compare_rows(row, @digits) }
+}
 
 pub spec fn sign_of(n: Int) -> Int {
   if n < 0 { -1 } else if n == 0 { 0 } else { 1 }
@@ -141,7 +172,7 @@ pub inline fn Counter.add_power(edit self, exponent: Size) -> ignorable Update {
 
   record = update(edit @digits, exponent, 1)
   proof planned_update_is_right(old @digits, @digits, exponent, 1, record)
-  proof planned_record_replays(old self, self, exponent, 1, record)
+  proof planned_record_replays(old self, self, old @digits, exponent, 1, record)
   record
 }
 
@@ -155,12 +186,9 @@ pub inline fn Counter.subtract_power(edit self, exponent: Size) -> ignorable Upd
 
   record = update(edit @digits, exponent, -1)
   proof planned_update_is_right(old @digits, @digits, exponent, -1, record)
-  proof planned_record_replays(old self, self, exponent, -1, record)
+  proof planned_record_replays(old self, self, old @digits, exponent, -1, record)
   record
 }
-
-// Returns the digit as it's stored, which depends on the order of the updates as well as their sum.
-pub fn Counter.digit(self, place: Place) -> Digit { @digits.digit(place) }
 
 // Returns how many places it takes to show the digits, without leading zeros. The value is less
 // than 2^(width + 1) away from 0. It may be much closer, since digits can cancel.
@@ -197,12 +225,13 @@ pub fn Counter.sign(self) -> Int {
 }
 
 // Returns -1, 0 or 1, as this counter's value is less than, equal to or greater than the other's.
-pub fn Counter.compare(self, other: Counter) -> Int {
+// The other may be prepared.
+pub fn Counter.compare(self, other: any AnyCounter) -> Int {
   claim result == sign_of(@sum() - other.sum())
   claim terminates
   claim never allocates
 
-  compare_rows(@digits, other.digits)
+  other.compare_from(@digits)
 }
 
 // Returns the value as an ordinary integer. This is where the long carries are made, on a copy. It
@@ -222,7 +251,12 @@ pub fn Counter.binary(self) -> Text {
   claim never panics except [Digits.width, "deep recursion"]
   claim terminates
 
-  value = @value()
+  binary_digits(@value())
+}
+
+fn binary_digits(value: big.Integer) -> Text {
+  claim result.bytes == binary_text(value.value())
+
   limbs = value.magnitude.limbs
   if limbs.is_empty() { return "0" }
   var text = ""

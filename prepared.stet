@@ -24,6 +24,18 @@ pub type PreparedCounter {
   digits: FlatDigits,
 }
 
+// Prepared counters are equal if their values are, whatever their digits or their places.
+PreparedCounter is Equal {
+  fn equals(self, other: Self) -> Bool { @compare(other) == 0 }
+}
+
+pub PreparedCounter is AnyCounter {
+  fn digit(self, place: Place) -> Digit { @digits.digit(place) }
+  spec fn link(self, place: Place) -> Int { @digits.cell(place).link }
+  spec fn sum(self) -> Int { @digits.total() }
+  fn compare_from(self, row: any Store) -> Int { compare_rows(row, @digits) }
+}
+
 // Returns a counter whose digits are the bits of `start`, all negated if it's negative. This takes
 // time and memory in proportion to `places`.
 pub fn PreparedCounter.new(places: Int, start: big.Integer) -> PreparedCounter fails PrepareError {
@@ -49,8 +61,15 @@ pub fn PreparedCounter.subtract_power(edit self, exponent: Size) -> ignorable Up
 // Returns -1, 0 or 1. It reads 32 digits of a summary, however many of the counter's cancel.
 pub fn PreparedCounter.sign(self) -> Int { @digits.sign() }
 
-// Returns the digit as it's stored, as `Counter.digit` does.
-pub fn PreparedCounter.digit(self, place: Place) -> Digit { @digits.digit(place) }
+// The other readings are just as a Counter's are.
 
-// Returns how many places it takes to show the digits, as `Counter.width` does.
 pub fn PreparedCounter.width(self) -> Int { @digits.width() }
+
+pub fn PreparedCounter.compare(self, other: any AnyCounter) -> Int { other.compare_from(@digits) }
+
+pub fn PreparedCounter.value(self) -> big.Integer {
+  is_negative = @sign() < 0
+  big.Integer.from_sign_and_magnitude(is_negative, magnitude(@digits, is_negative))
+}
+
+pub fn PreparedCounter.binary(self) -> Text { binary_digits(@value()) }

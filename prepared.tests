@@ -46,6 +46,8 @@ fn expect_same_as_unprepared(places: Size, start: big.Integer, changes: [Change]
     expect prepared.sign() == sum.sign() and prepared.width() == counter.width()
   }
 
+  expect prepared.value() == sum and prepared.binary() == sum.to_radix(2)
+  expect prepared.compare(counter) == 0 and counter.compare(prepared) == 0
   for place in 0..places + 100 {
     expect prepared.digits.get(place) == counter.digits.get(place)
   }
@@ -53,7 +55,7 @@ fn expect_same_as_unprepared(places: Size, start: big.Integer, changes: [Change]
 
 test "a countdown from 5 runs out, and goes below 0" {
   var timer = PreparedCounter.new(8, integer(5))
-  expect List.filled_by(4, place => timer.digit(place)) == [1, 0, 1, 0]
+  expect List.filled_by(4, place => timer.digit(place)) == [1, 0, 1, 0] and timer.binary() == "101"
   for sign in [1, 1, 1, 1, 0] {
     timer.subtract_power(0)
     expect timer.sign() == sign
@@ -65,14 +67,18 @@ test "a countdown from 5 runs out, and goes below 0" {
     Rewrite { place: 0, before: 0, after: -1 },
   ]
 
-  expect timer.sign() == -1
+  expect timer.sign() == -1 and timer.binary() == "-1"
 }
 
-test "a negative start has negative digits" {
+test "a negative start has negative digits, and compares by value with any counter" {
   var counter = PreparedCounter.new(4, integer(-13))
   expect List.filled_by(5, place => counter.digit(place)) == [-1, 0, -1, -1, 0]
   expect counter.add_power(3).rewrites() == [Rewrite { place: 3, before: -1, after: 0 }]
-  expect counter.digit(Int.max_value()) == 0
+  expect counter.value() == integer(-5) and counter.digit(Int.max_value()) == 0
+  expect counter.compare(counter_of([:subtract(3), :add(1), :add(0)])) == 0
+  expect counter == PreparedCounter.new(5000, integer(-5))
+  expect counter != PreparedCounter.new(4, integer(-4))
+  expect counter.compare(Counter.new()) == -1 and Counter.new().compare(counter) == 1
 }
 
 test "a start has to be less than 2^places away from 0" {
@@ -115,6 +121,7 @@ test "a carry goes past the places" {
     for _ in 0..1000 { counter.add_power(3) }
   }) == 0
 
+  expect counter.value() == integer(8016) and counter.binary() == "1111101010000"
   expect counter.width() > 4
 }
 
@@ -158,7 +165,31 @@ test "a copy is prepared too, and doesn't change its original" {
     }
   })
 
-  expect bytes == 0 and copied.sign() == 1
+  expect bytes == 0 and copied.value() == power_of_two(places + 1).sub_int(1)
   expect original.sign() == 0 and original.width() == 0
   expect_same_as_unprepared(places, integer(0), changes)
+}
+
+test "counters of either kind and any size compare as their values do" (seed: u32, other: u32) {
+  var rng = random.new(seed)
+  a = random_start(seed, rng.below(9000))
+  b = a.add(random_start(other, rng.below(1 << rng.below(14))))
+  (ours, theirs) = (prepared_at(a, rng.below(100)), prepared_at(b, rng.below(5000)))
+  expect ours.compare(theirs) == a.compare(b) and (ours == theirs) == (a == b)
+  expect ours.compare(counter_of(bit_by_bit(b))) == a.compare(b)
+  expect counter_of(bit_by_bit(a)).compare(theirs) == a.compare(b)
+  expect ours.value() == a and theirs.value() == b
+}
+
+fn prepared_at(start: big.Integer, unused: Size) -> PreparedCounter {
+  PreparedCounter.new(start.magnitude.bit_length() + 1 + unused, start)
+}
+
+test "it compares with a counter whose value is too large for memory, or whose top cancels" {
+  prepared = PreparedCounter.new(4, integer(2))
+  top = 1 << 56
+  expect prepared.compare(counter_of([:add(top)])) == -1
+  expect prepared.compare(counter_of([:subtract(top)])) == 1
+  cancelled = counter_of([:add(top), :subtract(top - 1), :subtract(top - 2), :subtract(top - 2)])
+  expect cancelled.width() == top + 1 and prepared.compare(cancelled) == 1
 }

@@ -105,20 +105,29 @@ proof fn record_has_every_change<S: Store>(plan: Plan<S>, record: [Rewrite]) {
   if plan is :then(earlier, _) { record_has_every_change(earlier, record[..record.size - 1]) }
 }
 
-proof fn planned_record_replays(
-  before: Counter,
-  after: Counter,
+proof fn planned_record_replays<C: AnyCounter, S: Store>(
+  before: C,
+  after: C,
+  row: S,
   place: Size,
   step: Step,
   record: Update,
 ) {
-  require record.follows_plan(before.digits, after.digits, place, step)
+  spec plan = Plan.start(row)
+
+  require plan.is_shown_by(before), plan.update(place, step).is_shown_by(after)
+  require plan.update(place, step).is_recorded_in(record.rewrites())
+
   claim record.replays(before, after)
 
-  plan = Plan.start(before.digits)
-  update_gains_its_power(before.digits, place, step)
-  update_is_never_idle(before.digits, place, step)
+  update_gains_its_power(row, place, step)
+  update_is_never_idle(row, place, step)
   record_replays(plan.update(place, step), before, record.rewrites())
+}
+
+// Whether a caller sees the digits that the writes leave.
+spec fn Plan.is_shown_by(self, counter: any AnyCounter) -> Bool {
+  every place: Place { counter.digit(place) == @digit(place) }
 }
 
 // Whether some write leaves its digit as it was.
@@ -140,13 +149,13 @@ proof fn repair_is_never_idle<S: Store>(plan: Plan<S>, place: Size, step: Step) 
   claim plan.repair_above(place, step).digit(place) == plan.digit(place)
 }
 
-proof fn record_replays(plan: Plan<Digits>, before: Counter, record: [Rewrite]) {
+proof fn record_replays<S: Store>(plan: Plan<S>, before: any AnyCounter, record: [Rewrite]) {
   require plan.is_recorded_in(record),
-    identical(plan.origin(), before.digits),
+    Plan.start(plan.origin()).is_shown_by(before),
     not plan.has_idle_write()
-  claim every place: Place { plan.digit(place) == before.digit_after(record, place) }
+  claim every place: Place { plan.digit(place) == digit_after(before, record, place) }
   claim every at, write in record {
-    write.before == before.digit_after(record[..at], write.place) and write.after != write.before
+    write.before == digit_after(before, record[..at], write.place) and write.after != write.before
   }
 
   if plan is :then(earlier, _) { record_replays(earlier, before, record[..record.size - 1]) }
