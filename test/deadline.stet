@@ -1,14 +1,19 @@
-// Times every update of a large counter, to catch one that's rarely slow. No claim limits an
-// update's time, or sees a copy, a walk or a freeing of the tree.
+// Times every update of a large counter, and every tick of a prepared one, to catch one that's
+// rarely slow. No claim limits an update's time, or sees a copy, a walk or a freeing of the tree.
 //
 // A busy machine or a page fault can stall any update, but not the same one in run after run. So an
 // update only fails if it's late every time.
-import counters { Counter }
+import big
+import counters { Counter, PreparedCounter }
 import random
 
 // An honest update takes under a tenth of this, and just walking the large tree takes far longer.
 const deadline = 100us
 const runs = 6
+
+// A tick is an update and then the sign. An honest one takes under a tenth of this too.
+const tick_deadline = 20us
+const places = 16_000_001
 
 data Change { exponent: Size, is_add: Bool }
 
@@ -56,12 +61,47 @@ fn late_updates(all: [Change], run: Size) -> Set<Int> {
   late
 }
 
-fn main() {
-  all = changes()
-  var always_late = late_updates(all, 0)
+// These start from a row of ones.
+fn ticks() -> List<Change> {
+  var rng = random.new(1), all = [Change { exponent: places - 1, is_add: false }].list()
+
+  // Every digit cancels, and each of these changes the sign.
+  all += List.filled_by(1000, turn => Change { exponent: 0, is_add: turn % 2 == 0 })
+  for _ in 0..30_000 {
+    exponent = rng.below(places)
+    all += [Change { exponent, is_add: true }, Change { exponent, is_add: false }]
+  }
+
+  // A long run, updates below it, and carries past the top.
+  all += List.filled_by(1 << 20, n => Change { exponent: (1 << 20) - n, is_add: true })
+  all += List.filled_by(1000, turn => Change { exponent: 0, is_add: turn % 3 > 0 })
+  all + List.filled(100_000, Change { exponent: places - 1, is_add: true })
+}
+
+fn late_ticks(all: [Change]) -> Set<Int> {
+  var timer = PreparedCounter.new(places, big.Integer.from_int(1).shl(places - 1).sub_int(1))
+  var late = Set<Int>(), times_negative = 0
+  for at, change in all {
+    start = Clock.monotonic()
+    if change.is_add {
+      timer.add_power(change.exponent)
+    } else {
+      timer.subtract_power(change.exponent)
+    }
+
+    if timer.sign() < 0 { times_negative += 1 }
+    if Clock.monotonic() - start > tick_deadline { late.add(at) }
+  }
+
+  if times_negative != 30_501 { panic("expected that the digits cancel") }
+  late
+}
+
+fn expect_none_always_late<E>(all: [Change], late_in_run: fn(Size) -> Set<Int> fails E) {
+  var always_late = late_in_run(0)
   for run in 1..runs {
     if always_late.is_empty() { break }
-    always_late = always_late.intersection(late_updates(all, run))
+    always_late = always_late.intersection(late_in_run(run))
   }
 
   for at in always_late {
@@ -69,4 +109,11 @@ fn main() {
   }
 
   if not always_late.is_empty() { panic("expected that no update is always late") }
+}
+
+fn main() {
+  updates = changes()
+  expect_none_always_late(updates, run => late_updates(updates, run))
+  prepared = ticks()
+  expect_none_always_late(prepared, _ => late_ticks(prepared))
 }

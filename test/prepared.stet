@@ -1,0 +1,67 @@
+// Runs very wide prepared counters through the built code, up to the most places that there can be.
+import big
+import counters { Counter, PreparedCounter, max_places }
+
+fn check(holds: Bool, what: Str) {
+  if not holds { panic("expected that {what}") }
+}
+
+fn integer(n: Int) -> big.Integer { big.Integer.from_int(n) }
+fn power_of_two(exponent: Size) -> big.Integer { integer(1).shl(exponent) }
+
+fn tick_where_every_digit_cancels(places: Size) {
+  top = places - 1
+  var timer = PreparedCounter.new(places, power_of_two(top).sub_int(1))
+  timer.subtract_power(top)
+  check(timer.sign() == -1, "the ones are one short of the power above them")
+
+  start = Clock.monotonic()
+  for _ in 0..500_000 {
+    timer.add_power(0)
+    check(timer.sign() == 0, "the sign is 0 after each addition")
+    timer.subtract_power(0)
+    check(timer.sign() == -1, "the sign is -1 after each subtraction")
+    check(Clock.monotonic() - start < 5s, "a million ticks take a few seconds at most")
+  }
+
+  check(timer.binary() == "-1" and timer.width() == places, "all but -1 cancels")
+  check(timer == PreparedCounter.new(1, integer(-1)), "it equals the smallest counter of -1")
+
+  for _ in 0..1000 { timer.add_power(top) }
+  check(timer.value() == power_of_two(top).mul_int(1000).sub_int(1), "it doesn't wrap")
+}
+
+fn count_down_from_the_top() {
+  var timer = PreparedCounter.new(1_000_001, power_of_two(1_000_000))
+  for exponent in reverse 0..1_000_000 {
+    timer.subtract_power(exponent)
+    check(timer.sign() == 1, "some is always left")
+  }
+
+  check(timer.value() == integer(1), "1 is left")
+  timer.subtract_power(0)
+  check(timer.sign() == 0 and timer.compare(Counter.new()) == 0, "it equals a new counter")
+  timer.subtract_power(0)
+  check(timer.sign() == -1, "it goes below 0")
+}
+
+fn make_a_long_run_on_a_copy() {
+  places = 1_000_000
+  original = PreparedCounter.new(places, integer(0))
+  var copied = copy original, unprepared = Counter.new()
+  up = List.filled_by(places, exponent => exponent)
+  for exponent in up + up.reversed() {
+    (ours, theirs) = (copied.add_power(exponent), unprepared.add_power(exponent))
+    check(ours.rewrites() == theirs.rewrites(), "each record is the other counter's")
+  }
+
+  check(copied.value() == power_of_two(places + 1).sub_int(2), "the value is the sum")
+  check(original.sign() == 0 and original.width() == 0, "the original is still 0")
+}
+
+fn main() {
+  tick_where_every_digit_cancels(16_000_001)
+  count_down_from_the_top()
+  make_a_long_run_on_a_copy()
+  tick_where_every_digit_cancels(max_places)
+}
