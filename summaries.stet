@@ -9,6 +9,8 @@
 // The summaries of a row's groups make another row, which is 16 times shorter and has the same
 // sign. The seventh row is a single group. A write changes at most one summary in each row.
 
+part proofs/leads
+
 import ./pages { Digit, Place }
 
 pub const group_size = 32
@@ -31,13 +33,22 @@ data Summary { low: Digit, high: Digit }
 
 // Row 0 has the digits themselves.
 pub type Summarized { rows: [List<Group>; top + 1] }
+  claim 1 <= @rows[0].size <= max_groups and @rows[top].size == 1
+  claim every level in 0..top { summarizes(@rows[level + 1], @rows[level]) }
 
 pub fn Summarized.new(take groups: List<Group>) -> Summarized {
   require 1 <= groups.size <= max_groups
+  claim result.groups() == groups
 
   var rows = [List<Group>(); top + 1]
   rows[0] = groups
-  for level in 0..top { rows[level + 1] = summarize_row(rows[level]) }
+  for level in 0..top {
+    invariant rows[0] == old groups and 1 <= rows[level].size <= 1 << (4 * (top - level))
+    invariant every lower in 0..level { summarizes(rows[lower + 1], rows[lower]) }
+
+    rows[level + 1] = summarize_row(rows[level])
+  }
+
   Summarized { rows }
 }
 
@@ -45,16 +56,28 @@ pub fn Summarized.new(take groups: List<Group>) -> Summarized {
 pub fn Summarized.size(self) -> Int { @rows[0].size * group_size }
 
 pub inline fn Summarized.digit(self, place: Place) -> Digit {
+  claim result == digit_in(@groups(), place)
+
   group = @rows[0].get(place / group_size) else return 0
   group[place % group_size]
 }
 
 pub fn Summarized.set(edit self, place: Place, digit: Digit) {
   require place < @size()
+  claim @size() == (old self).size() and digit_in(@groups(), place) == digit
+  claim every other: Place {
+    other == place or digit_in(@groups(), other) == digit_in((old self).groups(), other)
+  }
 
   var number = place / group_size
   @rows[0][number][place % group_size] = digit
+  spec written = @rows[0]
   for level in 0..top {
+    invariant @rows[0] == written and 0 <= number < @rows[level].size and @rows[top].size == 1
+    invariant every other in 0..top {
+      summarizes_all_but(@rows[other + 1], @rows[other], if other == level { number } else { -1 })
+    }
+
     summary = summarize(@rows[level][number])
     edit above = @rows[level + 1][number / summaries_per_group]
     at = 2 * (number % summaries_per_group)
@@ -66,16 +89,28 @@ pub fn Summarized.set(edit self, place: Place, digit: Digit) {
 }
 
 // Returns -1, 0 or 1.
-pub fn Summarized.sign(self) -> Int { value_of(@rows[top][0]).sign() }
+pub fn Summarized.sign(self) -> Int {
+  claim result == worth_from(@groups(), 0).clamp(-1, 1)
+
+  proof rows_have_one_sign(self, top)
+  proof one_more_group(@rows[top], 0, 0)
+  value_of(@rows[top][0]).sign()
+}
 
 // Returns the number that one group's digits make by themselves.
 pub fn Summarized.group_value(self, number: Place) -> Int {
+  claim result == group_worth(group_in(@groups(), number), 0) and result.abs() < 2 * group_base
+
+  proof blank_group_is_worthless(0)
   if @rows[0].get(number) is some(group) { value_of(group) } else { 0 }
 }
 
 // Looks at the lowest `count` places of a row. Returns one more than the highest of them whose
 // digit isn't 0, or 0 if there's no such place. It reads at most two groups in each row.
 pub fn Summarized.width(self, count: Place, level: Level = 0) -> Size {
+  claim result <= min(count, @rows[level].size * group_size)
+  claim result == 0 or digit_in(@rows[level], result - 1) != 0
+  claim every place in result..count { digit_in(@rows[level], place) == 0 }
   decreases top - level
 
   row = @rows[level]
@@ -88,26 +123,44 @@ pub fn Summarized.width(self, count: Place, level: Level = 0) -> Size {
 
   // The row above says which of the lower groups are blank.
   above = @width(2 * last, level + 1)
+  proof blank_summaries_have_blank_groups(@rows[level + 1], row, (above + 1) / 2, last)
   if above == 0 { return 0 }
+  proof used_summary_has_a_used_group(@rows[level + 1], row, above - 1)
   number = (above - 1) / 2
   number * group_size + width_of(row[number], group_size)
 }
 
 fn summarize_row(row: [Group]) -> List<Group> {
-  List.filled_by(row.size.ceil_div(summaries_per_group), number => {
-    var above = blank_group
-    for at, group in row[number * summaries_per_group..].first_items(summaries_per_group) {
-      summary = summarize(group)
-      above[2 * at] = summary.low
-      above[2 * at + 1] = summary.high
+  claim summarizes(result, row)
+
+  List.filled_by(row.size.ceil_div(summaries_per_group), number => summaries_in(row, number))
+}
+
+// Returns one group of the row above this one.
+fn summaries_in(row: [Group], number: Size) -> Group {
+  claim every at in 0..summaries_per_group {
+    summary_at(result, at).stands_for(group_in(row, number * summaries_per_group + at))
+  }
+
+  var above = blank_group
+  for at in 0..summaries_per_group {
+    invariant every done in 0..at {
+      summary_at(above, done).stands_for(group_in(row, number * summaries_per_group + done))
     }
 
-    above
-  })
+    summary = summarize(row.get(number * summaries_per_group + at) else blank_group)
+    above[2 * at] = summary.low
+    above[2 * at + 1] = summary.high
+  }
+
+  above
 }
 
 fn summarize(group: Group) -> Summary {
+  claim result.stands_for(group)
+
   value = value_of(group)
+  proof blank_group_is_worthless(0)
 
   // Digits that cancel get a summary that cancels, so that only a blank group has a blank one.
   if value == 0 and group != blank_group { return Summary { low: -2, high: 1 } }
@@ -118,13 +171,75 @@ fn summarize(group: Group) -> Summary {
 }
 
 fn value_of(group: Group) -> Int {
+  claim result == group_worth(group, 0) and result.abs() <= 2 * group_base - 2
+
   var value = 0
-  for digit in reverse group { value = 2 * value + digit }
+  for at, digit in reverse group {
+    invariant value == group_worth(group, at) and value.abs() <= (2 << (group_size - at)) - 2
+
+    value = 2 * value + digit
+  }
+
   value
 }
 
 fn width_of(group: Group, count: Size) -> Size {
   require count <= group_size
+  claim result <= count and (result == 0 or group[result - 1] != 0)
+  claim every at in result..count { group[at] == 0 }
 
   if group[..count].find_last_where(digit => digit != 0) is some(at) { at + 1 } else { 0 }
+}
+
+// The claims above are written in terms of these definitions, which are never compiled.
+
+pub spec fn Summarized.groups(self) -> [Group] { @rows[0] }
+
+pub spec fn group_in(row: [Group], number: Int) -> Group { row.get(number) else blank_group }
+
+pub spec fn digit_in(row: [Group], place: Int) -> Digit {
+  if place < 0 { 0 } else { group_in(row, place / group_size)[place % group_size] }
+}
+
+// The number that a group's digits make, from this one up.
+pub spec fn group_worth(group: Group, start: Int) -> Int {
+  decreases group_size - start
+
+  if 0 <= start < group_size { group[start] + 2 * group_worth(group, start + 1) } else { 0 }
+}
+
+// The number that a row's digits make, from this place up.
+pub spec fn worth_from(row: [Group], place: Int) -> Int {
+  decreases row.size * group_size - place
+
+  if place >= row.size * group_size { return 0 }
+  digit_in(row, place) + 2 * worth_from(row, place + 1)
+}
+
+// Whether one row has the summaries of another's groups.
+spec fn summarizes(above: [Group], row: [Group]) -> Bool { summarizes_all_but(above, row, -1) }
+
+spec fn summarizes_all_but(above: [Group], row: [Group], skipped: Int) -> Bool {
+  above.size == row.size.ceil_div(summaries_per_group)
+    and every number in 0..above.size * summaries_per_group {
+      number == skipped
+        or summary_at(above[number / summaries_per_group], number % summaries_per_group)
+          .stands_for(group_in(row, number))
+    }
+}
+
+spec fn summary_at(group: Group, at: Int) -> Summary {
+  require 0 <= at < summaries_per_group
+
+  Summary { low: group[2 * at], high: group[2 * at + 1] }
+}
+
+// Whether it does to every lead what the group does, and is blank just if the group is.
+spec fn Summary.stands_for(self, group: Group) -> Bool {
+  opaque
+
+  (every lead in -2..=2 {
+    (4 * lead + 2 * @high + @low).clamp(-2, 2)
+      == (group_base * lead + group_worth(group, 0)).clamp(-2, 2)
+  }) and (@low == 0 and @high == 0) == (group == blank_group)
 }
