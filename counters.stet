@@ -20,6 +20,7 @@ must only panic explicitly
 part plan, prepared, proofs/binary, proofs/laws, proofs/runs, proofs/window, proofs/words, quick
 
 import big
+import cost
 import ./digits { Digits }
 import ./flat { FlatDigits }
 import ./pages {
@@ -66,7 +67,8 @@ pub inline fn Update.rewrites(self) -> [Rewrite] {
 pub spec fn Update.covers<C: AnyCounter>(self, before: C, after: C) -> Bool {
   every place: Place {
     @lists(place)
-      or (after.digit(place) == before.digit(place) and after.link(place) == before.link(place))
+      or (after.digit_at(place) == before.digit_at(place)
+        and after.link_at(place) == before.link_at(place))
   }
 }
 
@@ -80,12 +82,12 @@ pub spec fn Update.replays<C: AnyCounter>(self, before: C, after: C) -> Bool {
       and write.after != write.before
   })
     and every place: Place {
-      after.digit(place) == digit_after(before, @rewrites(), place)
+      after.digit_at(place) == digit_after(before, @rewrites(), place)
     }
 }
 
 pub spec fn digit_after(counter: any AnyCounter, writes: [Rewrite], place: Place) -> Digit {
-  last = writes.last() else return counter.digit(place)
+  last = writes.last() else return counter.digit_at(place)
   if last.place == place { return last.after }
   digit_after(counter, writes[..writes.size - 1], place)
 }
@@ -94,22 +96,10 @@ pub spec fn Counter.digit_after(self, writes: [Rewrite], place: Place) -> Digit 
   digit_after(self, writes, place)
 }
 
-// A Counter or a PreparedCounter.
-pub trait AnyCounter {
-  // Returns the digit as it's stored, which depends on the order of the updates as well as their
-  // sum.
-  digit(self, place: Place) -> Digit uses nothing
-
-  // For claims: the link that's stored beside a digit.
-  spec link(self, place: Place) -> Int
-
-  // For claims: the exact number that the digits stand for.
-  spec sum(self) -> Int
-
-  // This is how `compare` reaches the other counter's digits. Callers have no store to pass it.
-  compare_from(self, row: any Store) -> Int uses nothing
-    proved require row.is_sound()
-    claim result == sign_of(row.total() - @sum())
+// For claims: what a Counter or a PreparedCounter has at each place.
+trait AnyCounter {
+  spec digit_at(self, place: Place) -> Digit
+  spec link_at(self, place: Place) -> Int
 }
 
 pub type Counter { digits: Digits }
@@ -132,11 +122,12 @@ Counter is Equal {
 }
 
 pub Counter is AnyCounter {
-  fn digit(self, place: Place) -> Digit { @digits.digit(place) }
-  spec fn link(self, place: Place) -> Int { @digits.cell(place).link }
-  spec fn sum(self) -> Int { @digits.total() }
-  fn compare_from(self, row: any Store) -> Int { compare_rows(row, @digits) }
+  spec fn digit_at(self, place: Place) -> Digit { @digit(place) }
+  spec fn link_at(self, place: Place) -> Int { @digits.cell(place).link }
 }
+
+// For claims: the exact number that the digits stand for.
+pub spec fn Counter.sum(self) -> Int { @digits.total() }
 
 pub spec fn sign_of(n: Int) -> Int {
   if n < 0 { -1 } else if n == 0 { 0 } else { 1 }
@@ -190,6 +181,9 @@ pub inline fn Counter.subtract_power(edit self, exponent: Size) -> ignorable Upd
   record
 }
 
+// Returns the digit as it's stored, which depends on the order of the updates as well as their sum.
+pub fn Counter.digit(self, place: Place) -> Digit { @digits.digit(place) }
+
 // Returns how many places it takes to show the digits, without leading zeros. The value is less
 // than 2^(width + 1) away from 0. It may be much closer, since digits can cancel.
 pub fn Counter.width(self) -> Int {
@@ -225,13 +219,12 @@ pub fn Counter.sign(self) -> Int {
 }
 
 // Returns -1, 0 or 1, as this counter's value is less than, equal to or greater than the other's.
-// The other may be prepared.
-pub fn Counter.compare(self, other: any AnyCounter) -> Int {
+pub fn Counter.compare(self, other: Counter) -> Int {
   claim result == sign_of(@sum() - other.sum())
   claim terminates
   claim never allocates
 
-  other.compare_from(@digits)
+  compare_rows(@digits, other.digits)
 }
 
 // Returns the value as an ordinary integer. This is where the long carries are made, on a copy. It

@@ -1,11 +1,15 @@
 // Stores a prepared counter's digits and links, in lists that never grow. Every byte of them is
 // written as they're made or copied, so no later write waits for the allocator or a page fault.
 
+part proofs/start
+
 import arrays
 import big
 import ./pages { Cell, Digit, Place, page_size, word_size }
-import ./store { Store }
-import ./summaries { Group, Summarized, group_base, group_size }
+import ./store { Store, max_words }
+import ./summaries {
+  Group, Summarized, digit_in, group_base, group_in, group_size, group_worth, worth_from,
+}
 
 pub const max_places = 1 << 28
 
@@ -21,25 +25,54 @@ pub type FlatDigits {
   // can hand over a block of zeros without touching it.
   ends: List<u32>,
 }
+  claim @ends.size == @digits.size()
 
 // Its digits are the bits of the start's magnitude, with the start's sign.
 pub fn FlatDigits.new(places: Size, start: big.Integer) -> FlatDigits {
   require places <= max_places
+  proved require start.value().abs() < 1 << places
+  claim result.is_sound() and result.total() == start.value()
+  claim every place: Place {
+    result.cell(place) == Cell { digit: signed_bit(start.value(), place) }
+  }
 
   count = (places + spare_places).ceil_div(group_size)
-  FlatDigits {
+  row = FlatDigits {
     digits: Summarized.new(List.filled_by(count, number => bits_in_group(start, number))),
     ends: List.filled_by(count * group_size, place => u32(place)),
   }
+
+  prove every place: Place { row.cell(place).digit == signed_bit(start.value(), place) } by {
+    if place >= places { high_bits_are_zero(start.value().abs(), places, place) }
+  }
+
+  proof high_bits_are_zero(start.value().abs(), places, max_words * word_size)
+  proof bits_make_worth(row, start.value(), 0)
+  row
 }
 
 fn bits_in_group(start: big.Integer, number: Size) -> Group {
-  one: Digit = if start.negative { -1 } else { 1 }
-  arrays.filled_by(at => if start.magnitude.has_bit(number * group_size + at) { one } else { 0 })
+  claim every at in 0..group_size {
+    result[at] == signed_bit(start.value(), number * group_size + at)
+  }
+
+  arrays.filled_by(at => digit_for(start, number * group_size + at))
+}
+
+fn digit_for(start: big.Integer, place: Place) -> Digit {
+  claim result == signed_bit(start.value(), place)
+
+  proof big_power_is_shift(place)
+  if not start.magnitude.has_bit(place) { 0 } else if start.negative { -1 } else { 1 }
 }
 
 // Returns -1, 0 or 1.
-pub fn FlatDigits.sign(self) -> Int { @digits.sign() }
+pub fn FlatDigits.sign(self) -> Int {
+  claim result == @total().clamp(-1, 1)
+
+  proof worth_is_the_rows(self, 0)
+  @digits.sign()
+}
 
 pub FlatDigits is Store {
   inline fn get(self, place: Place) -> Cell {
@@ -74,6 +107,7 @@ pub FlatDigits is Store {
   }
 
   fn word_value(self, number: Place) -> i128 {
+    proof word_is_two_groups(self, number)
     if number >= @ends.size.ceil_div(word_size) { return 0 }
     i128(@digits.group_value(2 * number + 1)) * group_base + @digits.group_value(2 * number)
   }
@@ -82,10 +116,23 @@ pub FlatDigits is Store {
     opaque
 
     if not (0 <= place < @ends.size) { return Cell {} }
-    Cell { digit: @digits.digit(place), link: max(@ends[place] - place, 0) }
+    Cell { digit: digit_in(@digits.groups(), place), link: max(@ends[place] - place, 0) }
   }
 
-  spec fn is_sound(self) -> Bool { @ends.size == @digits.size() }
+  spec fn is_sound(self) -> Bool {
+    opaque
+
+    every place, end in @ends { end >= place }
+  }
 }
 
 pub fn out_of_places() -> never { panic("carries stay within the spare places") }
+
+// For claims: one bit of a number's magnitude, with the number's sign.
+pub spec fn signed_bit(n: Int, place: Int) -> Digit {
+  opaque
+
+  require place >= 0
+
+  if n.abs() / (1 << place) % 2 == 0 { 0 } else if n < 0 { -1 } else { 1 }
+}

@@ -5,6 +5,9 @@ part of counters
 // The most places that a counter can be prepared for.
 pub const max_places = flat.max_places
 
+// For claims. Each of four writes may summarize a group in each of six rows.
+const max_update_steps = 4 * 6
+
 pub type PrepareError = places_out_of_range | start_out_of_range
 
 PrepareError is Shown {
@@ -23,23 +26,37 @@ pub type PreparedCounter {
   pub readonly places: Size,
   digits: FlatDigits,
 }
+  claim @digits.is_sound() and Plan.start(@digits).is_in_order(0)
 
 // Prepared counters are equal if their values are, whatever their digits or their places.
 PreparedCounter is Equal {
-  fn equals(self, other: Self) -> Bool { @compare(other) == 0 }
+  fn equals(self, other: Self) -> Bool {
+    claim result == (@sum() == other.sum())
+
+    @compare(other) == 0
+  }
 }
 
 pub PreparedCounter is AnyCounter {
-  fn digit(self, place: Place) -> Digit { @digits.digit(place) }
-  spec fn link(self, place: Place) -> Int { @digits.cell(place).link }
-  spec fn sum(self) -> Int { @digits.total() }
-  fn compare_from(self, row: any Store) -> Int { compare_rows(row, @digits) }
+  spec fn digit_at(self, place: Place) -> Digit { @digit(place) }
+  spec fn link_at(self, place: Place) -> Int { @digits.cell(place).link }
 }
 
 // Returns a counter whose digits are the bits of `start`, all negated if it's negative. This takes
 // time and memory in proportion to `places`.
 pub fn PreparedCounter.new(places: Int, start: big.Integer) -> PreparedCounter fails PrepareError {
+  claim succeeds == (1 <= places <= 1 << 28 and start.value().abs() < 1 << places)
+  claim if succeeds {
+    result.places == places and result.sum() == start.value() and every place: Place {
+      result.digit(place) == flat.signed_bit(start.value(), place) and result.link_at(place) == 0
+    }
+  }
+
+  claim never panics
+  claim terminates
+
   if not (1 <= places <= max_places) { fail :places_out_of_range }
+  proof flat.bit_length_decides(start.value().abs(), places)
   if start.magnitude.bit_length() > places { fail :start_out_of_range }
   PreparedCounter { places, digits: FlatDigits.new(places, start) }
 }
@@ -47,29 +64,100 @@ pub fn PreparedCounter.new(places: Int, start: big.Integer) -> PreparedCounter f
 // Adds 2^exponent.
 pub fn PreparedCounter.add_power(edit self, exponent: Size) -> ignorable Update {
   require exponent < @places
+  claim @sum() == (old self).sum() + (1 << exponent) and @places == old @places
+  claim result.covers(old self, self) and result.replays(old self, self)
+  claim result.follows_plan(old @digits, @digits, exponent, 1)
+  claim never panics except [climb, flat.out_of_places]
+  claim never allocates
+  claim never frees
+  claim cost.steps() <= max_update_steps
 
-  update_anywhere(edit @digits, exponent, 1)
+  record = update_anywhere(edit @digits, exponent, 1)
+  proof planned_update_is_right(old @digits, @digits, exponent, 1, record)
+  proof planned_record_replays(old self, self, old @digits, exponent, 1, record)
+  record
 }
 
 // Subtracts 2^exponent. The value may go below 0.
 pub fn PreparedCounter.subtract_power(edit self, exponent: Size) -> ignorable Update {
   require exponent < @places
+  claim @sum() == (old self).sum() - (1 << exponent) and @places == old @places
+  claim result.covers(old self, self) and result.replays(old self, self)
+  claim result.follows_plan(old @digits, @digits, exponent, -1)
+  claim never panics except [climb, flat.out_of_places]
+  claim never allocates
+  claim never frees
+  claim cost.steps() <= max_update_steps
 
-  update_anywhere(edit @digits, exponent, -1)
+  record = update_anywhere(edit @digits, exponent, -1)
+  proof planned_update_is_right(old @digits, @digits, exponent, -1, record)
+  proof planned_record_replays(old self, self, old @digits, exponent, -1, record)
+  record
 }
 
 // Returns -1, 0 or 1. It reads 32 digits of a summary, however many of the counter's cancel.
-pub fn PreparedCounter.sign(self) -> Int { @digits.sign() }
+pub fn PreparedCounter.sign(self) -> Int {
+  claim result == sign_of(@sum())
+  claim never panics
+  claim never allocates
+  claim never frees
+  claim cost.steps() <= 1
+
+  @digits.sign()
+}
 
 // The other readings are just as a Counter's are.
 
-pub fn PreparedCounter.width(self) -> Int { @digits.width() }
+pub spec fn PreparedCounter.sum(self) -> Int { @digits.total() }
 
-pub fn PreparedCounter.compare(self, other: any AnyCounter) -> Int { other.compare_from(@digits) }
+pub fn PreparedCounter.digit(self, place: Place) -> Digit { @digits.digit(place) }
+
+pub fn PreparedCounter.width(self) -> Int {
+  claim result == 0 or (result > 0 and @digit(result - 1) != 0)
+  claim every place: Place {
+    if place >= result { @digit(place) == 0 }
+  }
+
+  claim terminates
+  claim never allocates
+
+  claim @sum().abs() < 1 << (result + 1)
+
+  width = @digits.width()
+  proof total_is_within_width(@digits, width)
+  width
+}
+
+pub fn PreparedCounter.compare(self, other: PreparedCounter) -> Int {
+  claim result == sign_of(@sum() - other.sum())
+  claim terminates
+  claim never allocates
+
+  compare_rows(@digits, other.digits)
+}
+
+// Does what `compare` does, with a counter that isn't prepared.
+pub fn PreparedCounter.compare_unprepared(self, other: Counter) -> Int {
+  claim result == sign_of(@sum() - other.sum())
+  claim terminates
+  claim never allocates
+
+  compare_rows(@digits, other.digits)
+}
 
 pub fn PreparedCounter.value(self) -> big.Integer {
+  claim result.value() == @sum()
+  claim never panics except ["deep recursion"]
+  claim terminates
+
   is_negative = @sign() < 0
   big.Integer.from_sign_and_magnitude(is_negative, magnitude(@digits, is_negative))
 }
 
-pub fn PreparedCounter.binary(self) -> Text { binary_digits(@value()) }
+pub fn PreparedCounter.binary(self) -> Text {
+  claim result.bytes == binary_text(@sum())
+  claim never panics except ["deep recursion"]
+  claim terminates
+
+  binary_digits(@value())
+}

@@ -47,7 +47,7 @@ fn expect_same_as_unprepared(places: Size, start: big.Integer, changes: [Change]
   }
 
   expect prepared.value() == sum and prepared.binary() == sum.to_radix(2)
-  expect prepared.compare(counter) == 0 and counter.compare(prepared) == 0
+  expect prepared.compare_unprepared(counter) == 0
   for place in 0..places + 100 {
     expect prepared.digits.get(place) == counter.digits.get(place)
   }
@@ -75,10 +75,10 @@ test "a negative start has negative digits, and compares by value with any count
   expect List.filled_by(5, place => counter.digit(place)) == [-1, 0, -1, -1, 0]
   expect counter.add_power(3).rewrites() == [Rewrite { place: 3, before: -1, after: 0 }]
   expect counter.value() == integer(-5) and counter.digit(Int.max_value()) == 0
-  expect counter.compare(counter_of([:subtract(3), :add(1), :add(0)])) == 0
+  expect counter.compare_unprepared(counter_of([:subtract(3), :add(1), :add(0)])) == 0
   expect counter == PreparedCounter.new(5000, integer(-5))
   expect counter != PreparedCounter.new(4, integer(-4))
-  expect counter.compare(Counter.new()) == -1 and Counter.new().compare(counter) == 1
+  expect counter.compare_unprepared(Counter.new()) == -1
 }
 
 test "a start has to be less than 2^places away from 0" {
@@ -176,8 +176,8 @@ test "counters of either kind and any size compare as their values do" (seed: u3
   b = a.add(random_start(other, rng.below(1 << rng.below(14))))
   (ours, theirs) = (prepared_at(a, rng.below(100)), prepared_at(b, rng.below(5000)))
   expect ours.compare(theirs) == a.compare(b) and (ours == theirs) == (a == b)
-  expect ours.compare(counter_of(bit_by_bit(b))) == a.compare(b)
-  expect counter_of(bit_by_bit(a)).compare(theirs) == a.compare(b)
+  expect ours.compare_unprepared(counter_of(bit_by_bit(b))) == a.compare(b)
+  expect theirs.compare_unprepared(counter_of(bit_by_bit(a))) == b.compare(a)
   expect ours.value() == a and theirs.value() == b
 }
 
@@ -188,8 +188,8 @@ fn prepared_at(start: big.Integer, unused: Size) -> PreparedCounter {
 test "it compares with a counter whose value is too large for memory, or whose top cancels" {
   prepared = PreparedCounter.new(4, integer(2))
   top = 1 << 56
-  expect prepared.compare(counter_of([:add(top)])) == -1
-  expect prepared.compare(counter_of([:subtract(top)])) == 1
+  expect prepared.compare_unprepared(counter_of([:add(top)])) == -1
+  expect prepared.compare_unprepared(counter_of([:subtract(top)])) == 1
   cancelled = counter_of([:add(top), :subtract(top - 1), :subtract(top - 2), :subtract(top - 2)])
-  expect cancelled.width() == top + 1 and prepared.compare(cancelled) == 1
+  expect cancelled.width() == top + 1 and prepared.compare_unprepared(cancelled) == 1
 }

@@ -127,7 +127,7 @@ proof fn planned_record_replays<C: AnyCounter, S: Store>(
 
 // Whether a caller sees the digits that the writes leave.
 spec fn Plan.is_shown_by(self, counter: any AnyCounter) -> Bool {
-  every place: Place { counter.digit(place) == @digit(place) }
+  every place: Place { counter.digit_at(place) == @digit(place) }
 }
 
 // Whether some write leaves its digit as it was.

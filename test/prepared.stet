@@ -40,7 +40,10 @@ fn count_down_from_the_top() {
 
   check(timer.value() == integer(1), "1 is left")
   timer.subtract_power(0)
-  check(timer.sign() == 0 and timer.compare(Counter.new()) == 0, "it equals a new counter")
+  check(
+    timer.sign() == 0 and timer.compare_unprepared(Counter.new()) == 0,
+    "it equals a new counter",
+  )
   timer.subtract_power(0)
   check(timer.sign() == -1, "it goes below 0")
 }
