@@ -17,7 +17,15 @@ pub module
 
 must only panic explicitly
 
-part plan, prepared, proofs/binary, proofs/laws, proofs/runs, proofs/window, proofs/words, quick
+part plan
+part prepared
+part proofs/binary
+part proofs/laws
+part proofs/runs
+part proofs/twins
+part proofs/window
+part proofs/words
+part quick
 
 import big
 import cost
@@ -148,7 +156,7 @@ pub spec fn bits_of(n: Int) -> [u8] {
 
 // Returns a counter whose value is 0.
 pub fn Counter.new() -> Counter {
-  claim result.sum() == 0
+  claim result.sum() == 0 and result.has_bits(0, 0)
 
   Counter { digits: Digits.new() }
 }

@@ -1,7 +1,7 @@
 // Ties a flat store's digits to its starting value, and to the groups that they're kept in.
 part of flat
 
-proof fn big_power_is_shift(n: Int) {
+pub proof fn big_power_is_shift(n: Int) {
   require n >= 0
   claim big.power(2, n) == 1 << n
   decreases n
@@ -19,7 +19,7 @@ pub proof fn bit_length_decides(n: Int, places: Int) {
   if big.bit_size(n) <= places { big.power_of_two_is_monotonic(big.bit_size(n), places) }
 }
 
-proof fn high_bits_are_zero(n: Int, places: Int, place: Int) {
+pub proof fn high_bits_are_zero(n: Int, places: Int, place: Int) {
   require 0 <= places <= place, 0 <= n < 1 << places
   claim n / (1 << place) == 0
 

@@ -1,0 +1,172 @@
+// Proves that the writes of an update depend only on the digits and links that it finds, and not on
+// which kind of counter holds them. proved.stet uses this.
+part of counters
+
+// Whether the two have the same digit and link at every place.
+internal spec fn PreparedCounter.is_twin_of(self, other: Counter) -> Bool {
+  Plan.start(@digits).has_cells_of(Plan.start(other.digits))
+}
+
+// Whether its digits are a number's lowest bits, with no links.
+internal spec fn Counter.has_bits(self, n: Int, count: Int) -> Bool {
+  every place: Place {
+    @digits.cell(place) == Cell { digit: if place < count { flat.signed_bit(n, place) } else { 0 } }
+  }
+}
+
+internal spec fn Counter.becomes(
+  self,
+  after: Counter,
+  place: Size,
+  step: Step,
+  record: Update,
+) -> Bool {
+  record.follows_plan(@digits, after.digits, place, step)
+}
+
+internal spec fn PreparedCounter.becomes(
+  self,
+  after: PreparedCounter,
+  place: Size,
+  step: Step,
+  record: Update,
+) -> Bool {
+  record.follows_plan(@digits, after.digits, place, step)
+}
+
+spec fn Plan.has_cells_of<S: Store, T: Store>(self, other: Plan<T>) -> Bool {
+  every place: Place {
+    @digit(place) == other.digit(place) and @link(place) == other.link(place)
+  }
+}
+
+spec fn Plan.has_writes_of<S: Store, T: Store>(self, other: Plan<T>) -> Bool {
+  :then(earlier, write) = self else return other is :start(_) and @has_cells_of(other)
+  other is :then(other_earlier, other_write)
+    and write == other_write
+    and earlier.has_writes_of(other_earlier)
+}
+
+proof fn same_writes_leave_same_cells(a: Plan<FlatDigits>, b: Plan<Digits>) {
+  require a.has_writes_of(b)
+  claim a.has_cells_of(b)
+
+  if a is :then(earlier, _) and b is :then(other, _) {
+    same_writes_leave_same_cells(earlier, other)
+  }
+}
+
+proof fn same_writes_have_one_record(
+  a: Plan<FlatDigits>,
+  b: Plan<Digits>,
+  ours: [Rewrite],
+  theirs: [Rewrite],
+) {
+  require a.has_writes_of(b), a.is_recorded_in(ours), b.is_recorded_in(theirs)
+  claim ours == theirs
+
+  if a is :then(earlier, _) and b is :then(other, _) {
+    same_writes_leave_same_cells(earlier, other)
+    same_writes_have_one_record(earlier, other, ours[..ours.size - 1], theirs[..theirs.size - 1])
+  }
+}
+
+proof fn bumps_match(a: Plan<FlatDigits>, b: Plan<Digits>, place: Int, step: Step) {
+  require a.has_writes_of(b), 0 <= place < 1 << 62
+  claim a.bump(place, step).has_writes_of(b.bump(place, step))
+
+  same_writes_leave_same_cells(a, b)
+}
+
+proof fn repairs_match(a: Plan<FlatDigits>, b: Plan<Digits>, place: Size, step: Step) {
+  spec end = place + 1 + a.link(place + 1)
+
+  require a.has_writes_of(b), a.link(place + 1) < 1 << 61
+
+  claim a.repair_above(place, step).has_writes_of(b.repair_above(place, step))
+
+  same_writes_leave_same_cells(a, b)
+  bumps_match(a.write(end, 0, 0), b.write(end, 0, 0), end + 1, step)
+}
+
+proof fn updates_match(ours: FlatDigits, theirs: Digits, place: Size, step: Step) {
+  spec a = Plan.start(ours)
+  spec b = Plan.start(theirs)
+
+  require a.has_cells_of(b)
+
+  claim a.update(place, step).has_writes_of(b.update(place, step))
+
+  prove a.link(place + 1) < 1 << 32 and a.link(place + 2) < 1 << 32
+  repairs_match(a, b, place, step)
+  bumps_match(
+    a.repair_above(place, step).write(place, 0, 0),
+    b.repair_above(place, step).write(place, 0, 0),
+    place + 1,
+    step,
+  )
+  bumps_match(a, b, place + 1, step)
+  repairs_match(a.bump(place + 1, step), b.bump(place + 1, step), place, step)
+}
+
+internal proof fn twins_stay_twins(
+  prepared: PreparedCounter,
+  prepared_after: PreparedCounter,
+  ours: Update,
+  counter: Counter,
+  counter_after: Counter,
+  theirs: Update,
+  place: Size,
+  step: Step,
+) {
+  spec a = Plan.start(prepared.digits).update(place, step)
+  spec b = Plan.start(counter.digits).update(place, step)
+
+  require prepared.is_twin_of(counter)
+  require prepared.becomes(prepared_after, place, step, ours)
+  require counter.becomes(counter_after, place, step, theirs)
+
+  claim prepared_after.is_twin_of(counter_after) and ours.rewrites() == theirs.rewrites()
+
+  updates_match(prepared.digits, counter.digits, place, step)
+  same_writes_leave_same_cells(a, b)
+  same_writes_have_one_record(a, b, ours.rewrites(), theirs.rewrites())
+}
+
+internal proof fn next_bit_is_one_write(
+  before: Counter,
+  after: Counter,
+  record: Update,
+  n: Int,
+  place: Size,
+  step: Step,
+) {
+  require before.has_bits(n, place), flat.signed_bit(n, place) == step
+  require before.becomes(after, place, step, record)
+  claim after.has_bits(n, place + 1)
+
+  prove identical(
+    Plan.start(before.digits).update(place, step),
+    Plan.start(before.digits).write(place, step, 0),
+  )
+}
+
+internal proof fn same_bits_make_twins(
+  prepared: PreparedCounter,
+  counter: Counter,
+  n: Int,
+  count: Size,
+) {
+  require counter.has_bits(n, count), n.abs() < 1 << count
+  require every place: Place {
+    prepared.digit(place) == flat.signed_bit(n, place) and prepared.link_at(place) == 0
+  }
+
+  claim prepared.is_twin_of(counter)
+
+  prove every place: Place {
+    if place >= count { flat.signed_bit(n, place) == 0 }
+  } by {
+    flat.high_bits_are_zero(n.abs(), count, place)
+  }
+}
