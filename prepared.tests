@@ -193,3 +193,33 @@ test "it compares with a counter whose value is too large for memory, or whose t
   cancelled = counter_of([:add(top), :subtract(top - 1), :subtract(top - 2), :subtract(top - 2)])
   expect cancelled.width() == top + 1 and prepared.compare_unprepared(cancelled) == 1
 }
+
+// Returns how much a record adds to the digits' sizes, each times its place's worth.
+fn growth(record: Update) -> big.Integer {
+  var sum = integer(0)
+  for write in record.rewrites() {
+    sum = sum.add(power_of_two(write.place).mul_int(write.after.abs() - write.before.abs()))
+  }
+
+  sum
+}
+
+// This is why the spare places last for over 2^64 updates, even where the digits cancel.
+test "an update adds no more than its own power to the size of the digits" (seed: u32) {
+  var counter = PreparedCounter.new(300, random_start(seed, 300))
+  for change in random_changes(seed, 200) {
+    expect growth(counter.apply(change)).compare(power_of_two(change.exponent())) <= 0
+  }
+}
+
+test "carries work in the spare places, as they would after 2^63 updates" {
+  places = each(1, 31, 32, 33, 448)
+  var row = FlatDigits.new(places, integer(0))
+  for exponent in [places + 61, places + 60, places + 60, places + 62, places + 62, places + 59] {
+    _ = update_anywhere(edit row, exponent, -1)
+  }
+
+  counter = PreparedCounter { places, digits: row }
+  expect counter.value() == power_of_two(places + 59).mul_int(-25)
+  expect counter.width() == places + 64 and counter.sign() == -1
+}
