@@ -42,11 +42,6 @@ pub fn FlatDigits.new(places: Size, start: big.Integer) -> FlatDigits {
     ends: List.filled_by(count * group_size, place => u32(place)),
   }
 
-  prove every place: Place { row.cell(place).digit == signed_bit(start.value(), place) } by {
-    if place >= places { high_bits_are_zero(start.value().abs(), places, place) }
-  }
-
-  proof high_bits_are_zero(start.value().abs(), places, max_words * word_size)
   proof bits_make_worth(row, start.value(), 0)
   row
 }

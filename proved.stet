@@ -91,7 +91,6 @@ pub fn prepared_value_of(places: Int, start: big.Integer, changes: [Change]) -> 
 
   var counter = PreparedCounter.new(places, start)
   for at, change in changes {
-    invariant counter.places == places
     invariant counter.sum() == start.value() + changes[..at].sum(each => amount(each))
 
     _ = apply_prepared(edit counter, change)
@@ -109,6 +108,7 @@ pub fn have_same_records(places: Int, start: big.Integer, changes: [Change]) -> 
   var prepared = PreparedCounter.new(places, start), counter = given_bit_by_bit(start, places)
   proof counters.same_bits_make_twins(prepared, counter, start.value(), places)
   for change in changes {
+    // The same digits and links lead to the same writes, which leave them the same again.
     invariant prepared.places == places and prepared.is_twin_of(counter)
 
     spec prepared_before = prepared

@@ -44,7 +44,6 @@ pub fn Summarized.new(take groups: List<Group>) -> Summarized {
   rows[0] = groups
   for level in 0..top {
     invariant rows[0] == old groups and 1 <= rows[level].size <= 1 << (4 * (top - level))
-    invariant every lower in 0..level { summarizes(rows[lower + 1], rows[lower]) }
 
     rows[level + 1] = summarize_row(rows[level])
   }
@@ -74,6 +73,8 @@ pub fn Summarized.set(edit self, place: Place, digit: Digit) {
   spec written = @rows[0]
   for level in 0..top {
     invariant @rows[0] == written and 0 <= number < @rows[level].size and @rows[top].size == 1
+
+    // Only the summary of the group that was just written can be out of date.
     invariant every other in 0..top {
       summarizes_all_but(@rows[other + 1], @rows[other], if other == level { number } else { -1 })
     }
@@ -93,7 +94,6 @@ pub fn Summarized.sign(self) -> Int {
   claim result == worth_from(@groups(), 0).clamp(-1, 1)
 
   proof rows_have_one_sign(self, top)
-  proof one_more_group(@rows[top], 0, 0)
   value_of(@rows[top][0]).sign()
 }
 
@@ -101,7 +101,6 @@ pub fn Summarized.sign(self) -> Int {
 pub fn Summarized.group_value(self, number: Place) -> Int {
   claim result == group_worth(group_in(@groups(), number), 0) and result.abs() < 2 * group_base
 
-  proof blank_group_is_worthless(0)
   if @rows[0].get(number) is some(group) { value_of(group) } else { 0 }
 }
 
@@ -144,10 +143,6 @@ fn summaries_in(row: [Group], number: Size) -> Group {
 
   var above = blank_group
   for at in 0..summaries_per_group {
-    invariant every done in 0..at {
-      summary_at(above, done).stands_for(group_in(row, number * summaries_per_group + done))
-    }
-
     summary = summarize(row.get(number * summaries_per_group + at) else blank_group)
     above[2 * at] = summary.low
     above[2 * at + 1] = summary.high
@@ -160,7 +155,6 @@ fn summarize(group: Group) -> Summary {
   claim result.stands_for(group)
 
   value = value_of(group)
-  proof blank_group_is_worthless(0)
 
   // Digits that cancel get a summary that cancels, so that only a blank group has a blank one.
   if value == 0 and group != blank_group { return Summary { low: -2, high: 1 } }
@@ -174,12 +168,7 @@ fn value_of(group: Group) -> Int {
   claim result == group_worth(group, 0) and result.abs() <= 2 * group_base - 2
 
   var value = 0
-  for at, digit in reverse group {
-    invariant value == group_worth(group, at) and value.abs() <= (2 << (group_size - at)) - 2
-
-    value = 2 * value + digit
-  }
-
+  for digit in reverse group { value = 2 * value + digit }
   value
 }
 

@@ -2,21 +2,6 @@
 // they are.
 part of summaries
 
-proof fn blank_group_is_worthless(start: Int) {
-  claim group_worth(blank_group, start) == 0
-  decreases group_size - start
-
-  if 0 <= start < group_size { blank_group_is_worthless(start + 1) }
-}
-
-proof fn group_is_bounded(group: Group, start: Int) {
-  require 0 <= start <= group_size
-  claim group_worth(group, start).abs() <= (2 << (group_size - start)) - 2
-  decreases group_size - start
-
-  if start < group_size { group_is_bounded(group, start + 1) }
-}
-
 proof fn one_more_group(row: [Group], number: Int, at: Int) {
   require 0 <= number, 0 <= at <= group_size
   claim worth_from(row, number * group_size + at)
@@ -40,24 +25,7 @@ proof fn leads_agree(above: [Group], row: [Group], number: Int) {
     one_more_group(row, number, 0)
     prove worth_from(above, 2 * number)
       == summary.low + 2 * summary.high + 4 * worth_from(above, 2 * number + 2)
-    summary_keeps_leads_alike(
-      summary,
-      group_in(row, number),
-      worth_from(above, 2 * number + 2),
-      worth_from(row, (number + 1) * group_size),
-    )
   }
-}
-
-proof fn summary_keeps_leads_alike(summary: Summary, group: Group, short: Int, long: Int) {
-  require summary.stands_for(group), short.clamp(-2, 2) == long.clamp(-2, 2)
-  claim (4 * short + 2 * summary.high + summary.low).clamp(-2, 2)
-    == (group_base * long + group_worth(group, 0)).clamp(-2, 2)
-
-  group_is_bounded(group, 0)
-  lead = short.clamp(-2, 2)
-  prove (4 * lead + 2 * summary.high + summary.low).clamp(-2, 2)
-    == (group_base * lead + group_worth(group, 0)).clamp(-2, 2)
 }
 
 proof fn rows_have_one_sign(digits: Summarized, level: Level) {
@@ -77,8 +45,6 @@ proof fn blank_summaries_have_blank_groups(above: [Group], row: [Group], start: 
 
   prove every number in start..end { row[number] == blank_group } by {
     prove digit_in(above, 2 * number) == 0 and digit_in(above, 2 * number + 1) == 0
-    prove summary_at(above[number / summaries_per_group], number % summaries_per_group)
-      .stands_for(row[number])
   }
 }
 

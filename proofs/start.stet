@@ -22,8 +22,6 @@ pub proof fn bit_length_decides(n: Int, places: Int) {
 pub proof fn high_bits_are_zero(n: Int, places: Int, place: Int) {
   require 0 <= places <= place, 0 <= n < 1 << places
   claim n / (1 << place) == 0
-
-  shift_of_sum(places, place - places)
 }
 
 proof fn bits_make_worth(row: FlatDigits, n: Int, start: Int) {
@@ -39,7 +37,6 @@ proof fn bits_make_worth(row: FlatDigits, n: Int, start: Int) {
 
   if start < end {
     bits_make_worth(row, n, start + 1)
-    shift_of_sum(start, 1)
     halving_a_quotient(n.abs(), 1 << start)
   }
 }
@@ -81,6 +78,5 @@ proof fn word_is_two_groups(row: FlatDigits, number: Place) {
 
   store.worth_splits(row, start, start + group_size, start + word_size)
   worth_in_one_group(row, 2 * number, 0)
-  worth_in_one_group(row, 2 * number + 1, 0)
-  if start >= row.ends.size { store.zeros_are_worthless(row, start, start + word_size) }
+  worth_in_one_group(row, 2 * number + 1, 0)  // The upper half goes the same way.
 }

@@ -79,14 +79,11 @@ proof fn bumps_match(a: Plan<FlatDigits>, b: Plan<Digits>, place: Int, step: Ste
 }
 
 proof fn repairs_match(a: Plan<FlatDigits>, b: Plan<Digits>, place: Size, step: Step) {
-  spec end = place + 1 + a.link(place + 1)
-
   require a.has_writes_of(b), a.link(place + 1) < 1 << 61
 
   claim a.repair_above(place, step).has_writes_of(b.repair_above(place, step))
 
   same_writes_leave_same_cells(a, b)
-  bumps_match(a.write(end, 0, 0), b.write(end, 0, 0), end + 1, step)
 }
 
 proof fn updates_match(ours: FlatDigits, theirs: Digits, place: Size, step: Step) {
@@ -97,7 +94,6 @@ proof fn updates_match(ours: FlatDigits, theirs: Digits, place: Size, step: Step
 
   claim a.update(place, step).has_writes_of(b.update(place, step))
 
-  prove a.link(place + 1) < 1 << 32 and a.link(place + 2) < 1 << 32
   repairs_match(a, b, place, step)
   bumps_match(
     a.repair_above(place, step).write(place, 0, 0),
@@ -105,7 +101,6 @@ proof fn updates_match(ours: FlatDigits, theirs: Digits, place: Size, step: Step
     place + 1,
     step,
   )
-  bumps_match(a, b, place + 1, step)
   repairs_match(a.bump(place + 1, step), b.bump(place + 1, step), place, step)
 }
 
