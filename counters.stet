@@ -28,7 +28,6 @@ part proofs/words
 part quick
 
 import big
-import cost
 import ./digits { Digits }
 import ./flat { FlatDigits }
 import ./pages {
@@ -36,6 +35,7 @@ import ./pages {
   weight_gain, weight_of,
 }
 import ./store { Store }
+import ./summaries
 
 // The most digits that one update rewrites.
 pub const max_rewrites = 4
@@ -403,6 +403,8 @@ fn update_anywhere<S: Store>(edit row: S, place: Size, step: Step) -> Update {
   // It finds its repair without a search.
   claim Digits.set.calls.size <= max_rewrites
   claim Digits.get.calls.size <= 3 and Digits.digit.calls.size <= 4
+  claim FlatDigits.set.calls.size <= max_rewrites
+  claim FlatDigits.get.calls.size <= 3 and FlatDigits.digit.calls.size <= 4
 
   var record = Draft<S> {
     slots: [Rewrite { place: 0, before: 0, after: 0 }; max_rewrites],

@@ -3,7 +3,6 @@
 
 part proofs/start
 
-import arrays
 import big
 import ./pages { Cell, Digit, Place, page_size, word_size }
 import ./store { Store, max_words }
@@ -51,7 +50,9 @@ fn bits_in_group(start: big.Integer, number: Size) -> Group {
     result[at] == signed_bit(start.value(), number * group_size + at)
   }
 
-  arrays.filled_by(at => digit_for(start, number * group_size + at))
+  var group: Group = [0; group_size]
+  for at in 0..group_size { group[at] = digit_for(start, number * group_size + at) }
+  group
 }
 
 fn digit_for(start: big.Integer, place: Place) -> Digit {

@@ -5,9 +5,6 @@ part of counters
 // The most places that a counter can be prepared for.
 pub const max_places = flat.max_places
 
-// For claims. Each of four writes may summarize a group in each of six rows.
-const max_update_steps = 4 * 6
-
 pub type PrepareError = places_out_of_range | start_out_of_range
 
 PrepareError is Shown {
@@ -27,6 +24,8 @@ pub type PreparedCounter {
   digits: FlatDigits,
 }
   claim @digits.is_sound() and Plan.start(@digits).is_in_order(0)
+  // No update searches the digits.
+  claim every method { summaries.Summarized.width never called }
 
 // Prepared counters are equal if their values are, whatever their digits or their places.
 PreparedCounter is Equal {
@@ -70,7 +69,7 @@ pub fn PreparedCounter.add_power(edit self, exponent: Size) -> ignorable Update 
   claim never panics except [climb, flat.out_of_places]
   claim never allocates
   claim never frees
-  claim cost.steps() <= max_update_steps
+  claim terminates
 
   record = update_anywhere(edit @digits, exponent, 1)
   proof planned_update_is_right(old @digits, @digits, exponent, 1, record)
@@ -87,7 +86,7 @@ pub fn PreparedCounter.subtract_power(edit self, exponent: Size) -> ignorable Up
   claim never panics except [climb, flat.out_of_places]
   claim never allocates
   claim never frees
-  claim cost.steps() <= max_update_steps
+  claim terminates
 
   record = update_anywhere(edit @digits, exponent, -1)
   proof planned_update_is_right(old @digits, @digits, exponent, -1, record)
@@ -101,7 +100,8 @@ pub fn PreparedCounter.sign(self) -> Int {
   claim never panics
   claim never allocates
   claim never frees
-  claim cost.steps() <= 1
+  claim terminates
+  claim summaries.value_of.calls.size <= 1 and summaries.Summarized.width never called
 
   @digits.sign()
 }

@@ -68,6 +68,9 @@ pub fn Summarized.set(edit self, place: Place, digit: Digit) {
     other == place or digit_in(@groups(), other) == digit_in((old self).groups(), other)
   }
 
+  // It sums one group in each row at most.
+  claim value_of.calls.size <= 6
+
   var number = place / group_size
   @rows[0][number][place % group_size] = digit
   spec written = @rows[0]
