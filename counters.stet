@@ -17,6 +17,7 @@ pub module
 
 must only panic explicitly
 
+part amounts
 part plan
 part prepared
 part proofs/binary
@@ -187,6 +188,16 @@ pub inline fn Counter.subtract_power(edit self, exponent: Size) -> ignorable Upd
   proof planned_update_is_right(old @digits, @digits, exponent, -1, record)
   proof planned_record_replays(old self, self, old @digits, exponent, -1, record)
   record
+}
+
+// Adds the amount, as one update for each of its 1 bits. So it may rewrite four digits for each.
+pub fn Counter.add_amount(edit self, amount: Amount) -> ignorable Updates {
+  update_each_bit(edit @digits, amount, 1, update)
+}
+
+// Subtracts the amount in the same way. The value may go below 0.
+pub fn Counter.subtract_amount(edit self, amount: Amount) -> ignorable Updates {
+  update_each_bit(edit @digits, amount, -1, update)
 }
 
 // Returns the digit as it's stored, which depends on the order of the updates as well as their sum.

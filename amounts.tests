@@ -1,0 +1,106 @@
+import big
+import random
+import sim
+import tasks
+import ./helpers { Change, apply, change_of, counter_of, plain_apply, random_changes }
+import ./plain { PlainCounter }
+
+fn Counter.move_by(edit self, amount: Int, is_add: Bool) -> ignorable Updates {
+  if is_add { @add_amount(amount) } else { @subtract_amount(amount) }
+}
+
+// Returns an amount below 2^bits. Its 1s may be few or many, since long rows of them carry most.
+fn random_amount(edit rng: random.Rng, bits: Size) -> Int {
+  ones_in_ten = rng.below(11)
+  var amount = 0
+  for _ in 0..rng.below(min(bits, 63) + 1) {
+    amount = 2 * amount + Int(rng.below(10) < ones_in_ten)
+  }
+
+  amount
+}
+
+// Splits the amount into powers by hand, and checks the record against the plain version's updates.
+fn expect_plain_updates(record: Updates, edit model: PlainCounter, amount: Int, is_add: Bool) {
+  var left = amount, all = List<Rewrite>()
+  for exponent in 0..70 {
+    writes = if left % 2 == 1 { model.apply(change_of(exponent, is_add)) } else { List<Rewrite>() }
+    expect record.rewrites_for(exponent) == writes and writes.size <= 4
+    all += writes
+    left /= 2
+  }
+
+  expect record.rewrites() == all
+}
+
+fn is_mistake(call: fn()) -> Bool {
+  _ = tasks.isolated(() => call()) catch tasks.StopReport(_) { return true }
+  false
+}
+
+test "adding 10 and subtracting 3 leaves 7" {
+  var counter = Counter.new()
+  counter.add_amount(10)
+  expect counter.binary() == "1010"
+  counter.subtract_amount(3)
+  expect counter.value() == big.Integer.from_int(7)
+  expect counter == counter_of([:add(3), :subtract(0)])
+}
+
+test "an amount of 0 leaves a new counter with no width" {
+  var counter = Counter.new()
+  expect counter.add_amount(0).rewrites().is_empty()
+  expect counter.subtract_amount(0).rewrites().is_empty()
+  expect counter.width() == 0
+}
+
+test "an amount is taken from a value that's far wider" {
+  var counter = counter_of([:add(100)])
+  counter.subtract_amount(4_611_686_018_427_387_905)
+  expect "{counter.value()}" == "1267650600223617715478275817471"
+}
+
+test "a negative amount is a caller's mistake" {
+  sim.allow_panics(1)
+  (amount, is_add) = (each(-1, Int.min_value()), each(true, false))
+  expect is_mistake(() => {
+    var counter = Counter.new()
+    counter.move_by(amount, is_add)
+  })
+}
+
+test "an amount that's a power of two makes that power's writes" (seed: u32) {
+  var by_amount = Counter.new(), by_power = Counter.new()
+  for change in random_changes(seed, 200) {
+    (exponent, is_add) = (change.exponent() % 63, change is :add(_))
+    record = by_amount.move_by(1 << exponent, is_add)
+    expect record.rewrites() == apply(edit by_power, change_of(exponent, is_add)).rewrites()
+  }
+}
+
+test "the largest amount is 63 updates, and none rewrites over four digits" {
+  is_add = each(true, false)
+  var counter = Counter.new(), model = PlainCounter {}
+  for _ in 0..20 {
+    record = counter.move_by(Int.max_value(), is_add)
+    expect_plain_updates(record, edit model, Int.max_value(), is_add)
+    expect record.rewrites().size >= 63 and record.rewrites_for(1 << 56).is_empty()
+  }
+
+  expect counter.value()
+    == big.Integer.from_int(Int.max_value()).mul_int(if is_add { 20 } else { -20 })
+}
+
+test "any mix of powers and amounts has the exact sum and the plain version's writes" (seed: u32) {
+  var rng = random.new(seed), counter = Counter.new(), model = PlainCounter {}
+  var sum = big.Integer.from_int(0)
+  for change in random_changes(seed, 40) {
+    expect apply(edit counter, change).rewrites() == model.apply(change)
+    (amount, is_add) = (random_amount(edit rng, 63), change is :add(_))
+    expect_plain_updates(counter.move_by(amount, is_add), edit model, amount, is_add)
+    sum = plain_apply(sum, change).add_int(if is_add { amount } else { -amount })
+    expect counter.value() == sum and counter.sign() == sum.sign()
+  }
+
+  expect model.digits().all(((place, digit)) => counter.digit(place) == digit)
+}
