@@ -9,6 +9,10 @@ fn Counter.move_by(edit self, amount: Int, is_add: Bool) -> ignorable Updates {
   if is_add { @add_amount(amount) } else { @subtract_amount(amount) }
 }
 
+fn PreparedCounter.move_by(edit self, amount: Int, is_add: Bool) -> ignorable Updates {
+  if is_add { @add_amount(amount) } else { @subtract_amount(amount) }
+}
+
 // Returns an amount below 2^bits. Its 1s may be few or many, since long rows of them carry most.
 fn random_amount(edit rng: random.Rng, bits: Size) -> Int {
   ones_in_ten = rng.below(11)
@@ -103,4 +107,101 @@ test "any mix of powers and amounts has the exact sum and the plain version's wr
   }
 
   expect model.digits().all(((place, digit)) => counter.digit(place) == digit)
+}
+
+fn prepared(places: Size, start: Int) -> PreparedCounter {
+  PreparedCounter.new(places, big.Integer.from_int(start))
+}
+
+test "a countdown from 12 by amounts runs out, and goes below 0" {
+  var timer = prepared(8, 12)
+  for sign in [1, 1, 0] {
+    timer.subtract_amount(4)
+    expect timer.sign() == sign
+  }
+
+  timer.subtract_amount(3)
+  expect timer.sign() == -1 and timer.binary() == "-11"
+}
+
+test "an amount of 0 leaves a prepared counter's digits as they are" {
+  var counter = prepared(4, -13)
+  for is_add in [true, false] {
+    expect counter.move_by(0, is_add).rewrites().is_empty()
+    expect List.filled_by(4, place => counter.digit(place)) == [-1, 0, -1, -1]
+  }
+}
+
+test "amounts carry past the places, with the writes of their powers" {
+  var counter = prepared(4, 15)
+  expect counter.add_amount(1).rewrites()
+    == [Rewrite { place: 0, before: 1, after: 0 }, Rewrite { place: 1, before: 1, after: 2 }]
+  expect counter.add_amount(8).rewrites()
+    == [Rewrite { place: 3, before: 1, after: 0 }, Rewrite { place: 4, before: 0, after: 1 }]
+  expect counter.value() == big.Integer.from_int(24)
+}
+
+test "an amount is taken from a prepared start that's far wider" {
+  var counter = PreparedCounter.new(101, big.Integer.from_int(1).shl(100))
+  counter.subtract_amount(4_611_686_018_427_387_905)
+  expect "{counter.value()}" == "1267650600223617715478275817471"
+}
+
+test "a prepared counter takes any amount below 2^places" {
+  (places, amount) = each(
+    (1, 1),
+    (4, 12),
+    (4, 15),
+    (62, (1 << 62) - 1),
+    (63, Int.max_value()),
+    (64, Int.max_value()),
+    (5000, Int.max_value()),
+  )
+  is_add = each(true, false)
+  var counter = prepared(places, 0)
+  counter.move_by(amount, is_add)
+  expect counter.value() == big.Integer.from_int(if is_add { amount } else { -amount })
+}
+
+test "an amount that's negative, or isn't below 2^places, is a caller's mistake" {
+  sim.allow_panics(1)
+  (places, amount) = each((1, 2), (4, 16), (4, 17), (62, 1 << 62), (4, -1), (64, -1))
+  is_add = each(true, false)
+  expect is_mistake(() => {
+    var counter = prepared(places, 0)
+    counter.move_by(amount, is_add)
+  })
+}
+
+test "a prepared counter has the exact sum and the plain version's writes in any mix" (seed: u32) {
+  var rng = random.new(seed), model = PlainCounter {}
+  places = 1 + rng.below(100)
+  start = random_amount(edit rng, places) * (1 - 2 * rng.below(2))
+  var counter = prepared(places, start), sum = big.Integer.from_int(start)
+  for exponent in 0..63 {
+    if (start.abs() >> exponent) % 2 == 1 { _ = model.apply(change_of(exponent, start > 0)) }
+  }
+
+  for change in random_changes(seed, 40) {
+    (exponent, is_add) = (change.exponent() % places, change is :add(_))
+    record = if is_add { counter.add_power(exponent) } else { counter.subtract_power(exponent) }
+    expect record.rewrites() == model.apply(change_of(exponent, is_add))
+    amount = random_amount(edit rng, places)
+    expect_plain_updates(counter.move_by(amount, is_add), edit model, amount, is_add)
+    sum = plain_apply(sum, change_of(exponent, is_add))
+      .add_int(if is_add { amount } else { -amount })
+    expect counter.value() == sum and counter.sign() == sum.sign()
+  }
+}
+
+test "a prepared counter's amounts, and reading their records, ask for no memory" {
+  var counter = prepared(63, 0), writes = 0
+  bytes = sim.bytes_allocated(() => {
+    for turn in 0..100 {
+      record = counter.move_by(Int.max_value() - turn, turn % 3 > 0)
+      writes += record.rewrites().size + record.rewrites_for(0).size
+    }
+  })
+
+  expect bytes == 0 and writes > 0 and counter.width() > 63
 }

@@ -94,6 +94,21 @@ pub fn PreparedCounter.subtract_power(edit self, exponent: Size) -> ignorable Up
   record
 }
 
+// Adds an amount that's below 2^places, as one update for each of its 1 bits. So it may rewrite
+// four digits for each.
+pub fn PreparedCounter.add_amount(edit self, amount: Amount) -> ignorable Updates {
+  require amount.bit_width() <= @places
+
+  update_each_bit(edit @digits, amount, 1, update_anywhere)
+}
+
+// Subtracts the amount in the same way. The value may go below 0.
+pub fn PreparedCounter.subtract_amount(edit self, amount: Amount) -> ignorable Updates {
+  require amount.bit_width() <= @places
+
+  update_each_bit(edit @digits, amount, -1, update_anywhere)
+}
+
 // Returns -1, 0 or 1. It reads 32 digits of a summary, however many of the counter's cancel.
 pub fn PreparedCounter.sign(self) -> Int {
   claim result == sign_of(@sum())
