@@ -97,7 +97,27 @@ fn late_ticks(all: [Change]) -> Set<Int> {
   late
 }
 
-fn expect_none_always_late<E>(all: [Change], late_in_run: fn(Size) -> Set<Int> fails E) {
+// An amount is up to 63 updates, so its tick has the longer deadline. Each of these is subtracted
+// from digits that all cancel, and then added back.
+fn late_amounts(amounts: [Int]) -> Set<Int> {
+  var timer = PreparedCounter.new(places, big.Integer.from_int(1).shl(places - 1).sub_int(1))
+  timer.subtract_power(places - 1)
+  timer.add_power(0)
+  var late = Set<Int>()
+  for at, amount in amounts {
+    for is_add in [false, true] {
+      start = Clock.monotonic()
+      if is_add { timer.add_amount(amount) } else { timer.subtract_amount(amount) }
+      sign = timer.sign()
+      if Clock.monotonic() - start > deadline { late.add(at) }
+      if sign != (if is_add { 0 } else { -1 }) { panic("expected that the digits cancel") }
+    }
+  }
+
+  late
+}
+
+fn expect_none_always_late<E>(name: fn(Int) -> Text, late_in_run: fn(Size) -> Set<Int> fails E) {
   var always_late = late_in_run(0)
   for run in 1..runs {
     if always_late.is_empty() { break }
@@ -105,7 +125,7 @@ fn expect_none_always_late<E>(all: [Change], late_in_run: fn(Size) -> Set<Int> f
   }
 
   for at in always_late {
-    Log.line("update {at}, of 2^{all[at].exponent}, was late in every run")
+    Log.line("change {at}, of {name(at)}, was late in every run")
   }
 
   if not always_late.is_empty() { panic("expected that no update is always late") }
@@ -113,7 +133,11 @@ fn expect_none_always_late<E>(all: [Change], late_in_run: fn(Size) -> Set<Int> f
 
 fn main() {
   updates = changes()
-  expect_none_always_late(updates, run => late_updates(updates, run))
+  expect_none_always_late(at => "2^{updates[at].exponent}", run => late_updates(updates, run))
   prepared = ticks()
-  expect_none_always_late(prepared, _ => late_ticks(prepared))
+  expect_none_always_late(at => "2^{prepared[at].exponent}", _ => late_ticks(prepared))
+  var rng = random.new(1)
+  amounts = List.filled(1000, Int.max_value())
+    + List.filled_by(50_000, at => 1 + rng.below(Int.max_value() >> (at % 63)))
+  expect_none_always_late(at => "{amounts[at]}", _ => late_amounts(amounts))
 }

@@ -15,10 +15,16 @@ fn page_faults() -> Int {
   [fields[7], fields[9]].sum(field => field.to_int() else panic("a count is a number"))
 }
 
-// Writes in every group of places, and then carries past the top. Returns the faults that took.
+// Makes updates by amounts, writes in every group of places, and then carries past the top. Returns
+// the faults that took.
 fn faults_in_use(edit counter: PreparedCounter) -> Int {
   var signs = 0
   before = page_faults()
+  for _ in 0..1000 {
+    counter.add_amount(Int.max_value())
+    counter.subtract_amount(Int.max_value() / 3)
+  }
+
   for exponent in 0..counter.places by 16 {
     for _ in 0..3 { counter.add_power(exponent) }
     signs += counter.sign()

@@ -27,6 +27,11 @@ fn tick_where_every_digit_cancels(places: Size) {
   check(timer.binary() == "-1" and timer.width() == places, "all but -1 cancels")
   check(timer == PreparedCounter.new(1, integer(-1)), "it equals the smallest counter of -1")
 
+  for _ in 0..1000 { timer.add_amount(Int.max_value()) }
+  check(timer.value() == integer(Int.max_value()).mul_int(1000).sub_int(1), "amounts add up")
+  for _ in 0..1000 { timer.subtract_amount(Int.max_value()) }
+  check(timer.sign() == -1 and timer.binary() == "-1", "the same amounts take it back")
+
   for _ in 0..1000 { timer.add_power(top) }
   check(timer.value() == power_of_two(top).mul_int(1000).sub_int(1), "it doesn't wrap")
 }
