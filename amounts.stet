@@ -16,15 +16,37 @@ pub type Updates {
   starts: [u8; amount_bits + 1],
   bits: Size,
 }
+  claim @bits <= amount_bits and @size <= max_rewrites * @bits
+  claim @starts[0] == 0 and @starts[@bits] == @size
+  claim every bit in 0..@bits {
+    @starts[bit] <= @starts[bit + 1] <= min(@starts[bit] + max_rewrites, @size)
+  }
 
 // Returns every write of every update, in order. A place that was written twice is there twice.
-pub fn Updates.rewrites(self) -> [Rewrite] { @slots[..@size] }
+pub fn Updates.rewrites(self) -> [Rewrite] {
+  claim result.size <= 252
+
+  @slots[..@size]
+}
 
 // Returns the writes of just the update by 2^exponent. There are none if that bit of the amount
 // is 0.
 pub fn Updates.rewrites_for(self, exponent: Size) -> [Rewrite] {
+  claim result.size <= max_rewrites
+
   if exponent >= @bits { return @slots[..0] }
   @slots[@starts[exponent]..@starts[exponent + 1]]
+}
+
+// For claims: whether there was an update for each 1 bit of the amount, and for no other bit.
+pub spec fn Updates.has_one_for_each_bit(self, amount: Amount) -> Bool {
+  every exponent: Size {
+    (@rewrites_for(exponent).size > 0) == has_one_at(amount, exponent)
+  }
+}
+
+pub spec fn has_one_at(amount: Amount, exponent: Int) -> Bool {
+  0 <= exponent < amount_bits and (amount >> exponent) % 2 == 1
 }
 
 inline fn update_each_bit<S: Store>(
@@ -33,6 +55,11 @@ inline fn update_each_bit<S: Store>(
   step: Step,
   update_one: fn(edit S, Size, Step) -> Update,
 ) -> Updates {
+  proved require row.is_sound() and Plan.start(row).is_in_order(0)
+  claim row.is_sound() and Plan.start(row).is_in_order(0)
+  claim row.total() == (old row).total() + step * amount
+  claim result.has_one_for_each_bit(amount)
+
   var record = Updates {
     slots: [Rewrite { place: 0, before: 0, after: 0 }; amount_bits * max_rewrites],
     size: 0,
@@ -41,19 +68,34 @@ inline fn update_each_bit<S: Store>(
   }
 
   for exponent in 0..amount.bit_width() {
+    invariant row.is_sound() and Plan.start(row).is_in_order(0)
+    invariant row.total() == (old row).total() + step * low_bits_of(amount, exponent)
+    invariant record.bits == exponent
+    invariant every bit in 0..exponent {
+      (record.starts[bit + 1] > record.starts[bit]) == has_one_at(amount, bit)
+    }
+
+    proof one_more_bit(amount, exponent)
     if ((amount >> exponent) & 1) == 1 {
+      spec before = row
       made = update_one(edit row, exponent, step)
+      proof planned_update_is_right(before, row, exponent, step, made)
       record.add_bit(made.rewrites())
     } else {
       record.add_bit([])
     }
   }
 
+  proof no_higher_bits(amount)
   record
 }
 
 // Records the writes for the amount's next bit.
 inline fn Updates.add_bit(edit self, writes: [Rewrite]) {
+  proved require @bits < amount_bits and writes.size <= max_rewrites
+  claim @rewrites() == (old self).rewrites() + writes and @bits == old @bits + 1
+  claim every bit in 0..@bits { @starts[bit] == (old @starts)[bit] }
+
   for at, each in writes { @slots[@size + at] = each }
   @size += writes.size
   @bits += 1

@@ -23,6 +23,7 @@ part prepared
 part proofs/binary
 part proofs/laws
 part proofs/runs
+part proofs/series
 part proofs/twins
 part proofs/window
 part proofs/words
@@ -192,11 +193,21 @@ pub inline fn Counter.subtract_power(edit self, exponent: Size) -> ignorable Upd
 
 // Adds the amount, as one update for each of its 1 bits. So it may rewrite four digits for each.
 pub fn Counter.add_amount(edit self, amount: Amount) -> ignorable Updates {
+  claim @sum() == (old self).sum() + amount
+  claim result.has_one_for_each_bit(amount)
+  claim never panics except [climb, "deep recursion"]
+  claim terminates
+
   update_each_bit(edit @digits, amount, 1, update)
 }
 
 // Subtracts the amount in the same way. The value may go below 0.
 pub fn Counter.subtract_amount(edit self, amount: Amount) -> ignorable Updates {
+  claim @sum() == (old self).sum() - amount
+  claim result.has_one_for_each_bit(amount)
+  claim never panics except [climb, "deep recursion"]
+  claim terminates
+
   update_each_bit(edit @digits, amount, -1, update)
 }
 

@@ -98,6 +98,12 @@ pub fn PreparedCounter.subtract_power(edit self, exponent: Size) -> ignorable Up
 // four digits for each.
 pub fn PreparedCounter.add_amount(edit self, amount: Amount) -> ignorable Updates {
   require amount.bit_width() <= @places
+  claim @sum() == (old self).sum() + amount and @places == old @places
+  claim result.has_one_for_each_bit(amount)
+  claim never panics except [climb, flat.out_of_places]
+  claim never allocates
+  claim never frees
+  claim terminates
 
   update_each_bit(edit @digits, amount, 1, update_anywhere)
 }
@@ -105,6 +111,12 @@ pub fn PreparedCounter.add_amount(edit self, amount: Amount) -> ignorable Update
 // Subtracts the amount in the same way. The value may go below 0.
 pub fn PreparedCounter.subtract_amount(edit self, amount: Amount) -> ignorable Updates {
   require amount.bit_width() <= @places
+  claim @sum() == (old self).sum() - amount and @places == old @places
+  claim result.has_one_for_each_bit(amount)
+  claim never panics except [climb, flat.out_of_places]
+  claim never allocates
+  claim never frees
+  claim terminates
 
   update_each_bit(edit @digits, amount, -1, update_anywhere)
 }
