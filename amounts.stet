@@ -38,6 +38,11 @@ pub fn Updates.rewrites_for(self, exponent: Size) -> [Rewrite] {
   @slots[@starts[exponent]..@starts[exponent + 1]]
 }
 
+// For claims: what `Update.replays` says, of all the writes.
+pub spec fn Updates.replays<C: AnyCounter>(self, before: C, after: C) -> Bool {
+  writes_replay(@rewrites(), before, after)
+}
+
 // For claims: whether there was an update for each 1 bit of the amount, and for no other bit.
 pub spec fn Updates.has_one_for_each_bit(self, amount: Amount) -> Bool {
   every exponent: Size {
@@ -55,10 +60,12 @@ inline fn update_each_bit<S: Store>(
   step: Step,
   update_one: fn(edit S, Size, Step) -> Update,
 ) -> Updates {
+  spec start = Plan.start(old row)
+
   proved require row.is_sound() and Plan.start(row).is_in_order(0)
   claim row.is_sound() and Plan.start(row).is_in_order(0)
   claim row.total() == (old row).total() + step * amount
-  claim result.has_one_for_each_bit(amount)
+  claim result.has_one_for_each_bit(amount) and result.follows_plan(old row, row, amount, step)
 
   var record = Updates {
     slots: [Rewrite { place: 0, before: 0, after: 0 }; amount_bits * max_rewrites],
@@ -70,6 +77,8 @@ inline fn update_each_bit<S: Store>(
   for exponent in 0..amount.bit_width() {
     invariant row.is_sound() and Plan.start(row).is_in_order(0)
     invariant row.total() == (old row).total() + step * low_bits_of(amount, exponent)
+    invariant start.update_each_bit(amount, exponent, step).is_stored_in(row)
+    invariant start.update_each_bit(amount, exponent, step).is_recorded_in(record.rewrites())
     invariant record.bits == exponent
     invariant every bit in 0..exponent {
       (record.starts[bit + 1] > record.starts[bit]) == has_one_at(amount, bit)
@@ -80,6 +89,15 @@ inline fn update_each_bit<S: Store>(
       spec before = row
       made = update_one(edit row, exponent, step)
       proof planned_update_is_right(before, row, exponent, step, made)
+      proof update_extends_plan(
+        start.update_each_bit(amount, exponent, step),
+        record.rewrites(),
+        before,
+        row,
+        exponent,
+        step,
+        made,
+      )
       record.add_bit(made.rewrites())
     } else {
       record.add_bit([])

@@ -87,13 +87,13 @@ spec fn Update.lists(self, place: Int) -> Bool { @rewrites().any(each => each.pl
 // For claims: whether making the record's writes in order turns one counter's digits into the
 // other's, and each write changes the digit that it says it found.
 pub spec fn Update.replays<C: AnyCounter>(self, before: C, after: C) -> Bool {
-  (every at, write in @rewrites() {
-    write.before == digit_after(before, @rewrites()[..at], write.place)
-      and write.after != write.before
-  })
-    and every place: Place {
-      after.digit_at(place) == digit_after(before, @rewrites(), place)
-    }
+  writes_replay(@rewrites(), before, after)
+}
+
+spec fn writes_replay<C: AnyCounter>(writes: [Rewrite], before: C, after: C) -> Bool {
+  (every at, write in writes {
+    write.before == digit_after(before, writes[..at], write.place) and write.after != write.before
+  }) and every place: Place { after.digit_at(place) == digit_after(before, writes, place) }
 }
 
 pub spec fn digit_after(counter: any AnyCounter, writes: [Rewrite], place: Place) -> Digit {
@@ -194,21 +194,27 @@ pub inline fn Counter.subtract_power(edit self, exponent: Size) -> ignorable Upd
 // Adds the amount, as one update for each of its 1 bits. So it may rewrite four digits for each.
 pub fn Counter.add_amount(edit self, amount: Amount) -> ignorable Updates {
   claim @sum() == (old self).sum() + amount
-  claim result.has_one_for_each_bit(amount)
+  claim result.has_one_for_each_bit(amount) and result.replays(old self, self)
+  claim result.follows_plan(old @digits, @digits, amount, 1)
   claim never panics except [climb, "deep recursion"]
   claim terminates
 
-  update_each_bit(edit @digits, amount, 1, update)
+  record = update_each_bit(edit @digits, amount, 1, update)
+  proof planned_series_replays(old self, self, old @digits, amount, 1, record)
+  record
 }
 
 // Subtracts the amount in the same way. The value may go below 0.
 pub fn Counter.subtract_amount(edit self, amount: Amount) -> ignorable Updates {
   claim @sum() == (old self).sum() - amount
-  claim result.has_one_for_each_bit(amount)
+  claim result.has_one_for_each_bit(amount) and result.replays(old self, self)
+  claim result.follows_plan(old @digits, @digits, amount, -1)
   claim never panics except [climb, "deep recursion"]
   claim terminates
 
-  update_each_bit(edit @digits, amount, -1, update)
+  record = update_each_bit(edit @digits, amount, -1, update)
+  proof planned_series_replays(old self, self, old @digits, amount, -1, record)
+  record
 }
 
 // Returns the digit as it's stored, which depends on the order of the updates as well as their sum.

@@ -132,7 +132,7 @@ pub Digits is Store {
   spec fn cell(self, place: Int) -> Cell {
     opaque
 
-    if place < 0 { return Cell {} }
+    if not (0 <= place <= Int.max_value()) { return Cell {} }
     @contents(place / page_size).cell(place % page_size)
   }
 

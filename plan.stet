@@ -21,6 +21,15 @@ spec fn Plan.update(self, place: Int, step: Step) -> Plan<S> {
   }
 }
 
+// The updates for the lowest `count` bits of an amount.
+spec fn Plan.update_each_bit(self, amount: Amount, count: Int, step: Step) -> Plan<S> {
+  decreases count
+
+  if count <= 0 { return self }
+  earlier = @update_each_bit(amount, count - 1, step)
+  if has_one_at(amount, count - 1) { earlier.update(count - 1, step) } else { earlier }
+}
+
 spec fn Plan.repair_above(self, place: Int, step: Step) -> Plan<S> {
   end = place + 1 + @link(place + 1)
   if @digit(place + 1) * step > 0 and @digit(end) == 2 * step { @carry(end, step) } else { self }
@@ -59,6 +68,18 @@ spec fn Plan.link(self, place: Int) -> Int {
 // Whether an update made just the planned writes, and this is their record.
 spec fn Update.follows_plan<S: Store>(self, before: S, after: S, place: Int, step: Step) -> Bool {
   plan = Plan.start(before).update(place, step)
+  plan.is_stored_in(after) and plan.is_recorded_in(@rewrites())
+}
+
+// The same, for the updates of an amount.
+spec fn Updates.follows_plan<S: Store>(
+  self,
+  before: S,
+  after: S,
+  amount: Amount,
+  step: Step,
+) -> Bool {
+  plan = Plan.start(before).update_each_bit(amount, amount.bit_width(), step)
   plan.is_stored_in(after) and plan.is_recorded_in(@rewrites())
 }
 

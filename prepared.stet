@@ -99,26 +99,32 @@ pub fn PreparedCounter.subtract_power(edit self, exponent: Size) -> ignorable Up
 pub fn PreparedCounter.add_amount(edit self, amount: Amount) -> ignorable Updates {
   require amount.bit_width() <= @places
   claim @sum() == (old self).sum() + amount and @places == old @places
-  claim result.has_one_for_each_bit(amount)
+  claim result.has_one_for_each_bit(amount) and result.replays(old self, self)
+  claim result.follows_plan(old @digits, @digits, amount, 1)
   claim never panics except [climb, flat.out_of_places]
   claim never allocates
   claim never frees
   claim terminates
 
-  update_each_bit(edit @digits, amount, 1, update_anywhere)
+  record = update_each_bit(edit @digits, amount, 1, update_anywhere)
+  proof planned_series_replays(old self, self, old @digits, amount, 1, record)
+  record
 }
 
 // Subtracts the amount in the same way. The value may go below 0.
 pub fn PreparedCounter.subtract_amount(edit self, amount: Amount) -> ignorable Updates {
   require amount.bit_width() <= @places
   claim @sum() == (old self).sum() - amount and @places == old @places
-  claim result.has_one_for_each_bit(amount)
+  claim result.has_one_for_each_bit(amount) and result.replays(old self, self)
+  claim result.follows_plan(old @digits, @digits, amount, -1)
   claim never panics except [climb, flat.out_of_places]
   claim never allocates
   claim never frees
   claim terminates
 
-  update_each_bit(edit @digits, amount, -1, update_anywhere)
+  record = update_each_bit(edit @digits, amount, -1, update_anywhere)
+  proof planned_series_replays(old self, self, old @digits, amount, -1, record)
+  record
 }
 
 // Returns -1, 0 or 1. It reads 32 digits of a summary, however many of the counter's cancel.

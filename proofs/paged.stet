@@ -11,7 +11,7 @@ proof fn unused_pages_are_blank(row: Digits, start: Int, end: Int) {
 }
 
 proof fn worth_on_one_page(row: Digits, number: Int, start: Int, end: Int) {
-  require 0 <= number, 0 <= start <= end <= page_size
+  require 0 <= number < max_pages, 0 <= start <= end <= page_size
   claim row.worth(number * page_size + start, number * page_size + end)
     == row.contents(number).worth(start, end)
   decreases end - start

@@ -23,3 +23,186 @@ proof fn no_higher_bits(amount: Amount) {
     if exponent >= amount.bit_width() { not has_one_at(amount, exponent) }
   }
 }
+
+// This plan's writes, made after another's in place of its own start.
+spec fn Plan.after(self, base: Plan<S>) -> Plan<S> {
+  match self {
+    :start(_) => base
+    :then(earlier, write) => :then(earlier.after(base), write)
+  }
+}
+
+// A plan may read above the highest place, so this is a number with no limit.
+spec data Spot { place: Int }
+
+spec fn Plan.reads_as<S: Store, T: Store>(self, other: Plan<T>) -> Bool {
+  every spot: Spot {
+    if spot.place >= 0 {
+      @digit(spot.place) == other.digit(spot.place) and @link(spot.place) == other.link(spot.place)
+    }
+  }
+}
+
+proof fn nothing_is_above_the_top<S: Store>(plan: Plan<S>, record: [Rewrite], place: Int) {
+  require plan.is_recorded_in(record), place >= no_end
+  claim plan.digit(place) == 0 and plan.link(place) == 0
+
+  if plan is :then(earlier, _) {
+    nothing_is_above_the_top(earlier, record[..record.size - 1], place)
+  }
+}
+
+proof fn stored_plan_reads_as_its_row<S: Store>(plan: Plan<S>, record: [Rewrite], row: S) {
+  require plan.is_stored_in(row), plan.is_recorded_in(record)
+  claim plan.reads_as(Plan.start(row))
+
+  prove every spot: Spot {
+    if spot.place >= no_end { plan.digit(spot.place) == 0 and plan.link(spot.place) == 0 }
+  } by {
+    nothing_is_above_the_top(plan, record, spot.place)
+  }
+}
+
+proof fn later_writes_read_alike<S: Store>(plan: Plan<S>, base: Plan<S>) {
+  require base.reads_as(Plan.start(plan.origin()))
+  claim plan.after(base).reads_as(plan)
+
+  if plan is :then(earlier, _) { later_writes_read_alike(earlier, base) }
+}
+
+proof fn read_at<S: Store, T: Store>(a: Plan<S>, b: Plan<T>, spot: Spot) {
+  require a.reads_as(b), spot.place >= 0
+  claim a.digit(spot.place) == b.digit(spot.place) and a.link(spot.place) == b.link(spot.place)
+}
+
+proof fn later_bump<S: Store>(plan: Plan<S>, base: Plan<S>, place: Int, step: Step) {
+  require base.reads_as(Plan.start(plan.origin())), place >= 0
+  claim identical(plan.after(base).bump(place, step), plan.bump(place, step).after(base))
+
+  later_writes_read_alike(plan, base)
+  read_at(plan.after(base), plan, Spot { place })
+  read_at(plan.after(base), plan, Spot { place: place + 1 })
+}
+
+proof fn later_repair<S: Store>(plan: Plan<S>, base: Plan<S>, place: Size, step: Step) {
+  require base.reads_as(Plan.start(plan.origin()))
+  claim identical(
+    plan.after(base).repair_above(place, step),
+    plan.repair_above(place, step).after(base),
+  )
+
+  end = place + 1 + plan.link(place + 1)
+  later_writes_read_alike(plan, base)
+  read_at(plan.after(base), plan, Spot { place: place + 1 })
+  read_at(plan.after(base), plan, Spot { place: end })
+  later_bump(plan.write(end, 0, 0), base, end + 1, step)
+}
+
+proof fn later_update<S: Store>(row: S, base: Plan<S>, place: Size, step: Step) {
+  spec plan = Plan.start(row)
+
+  require base.reads_as(plan)
+
+  claim identical(base.update(place, step), plan.update(place, step).after(base))
+
+  read_at(base, plan, Spot { place })
+  repair_gains_nothing(plan, place, step)
+  later_repair(plan, base, place, step)
+  later_bump(plan.repair_above(place, step).write(place, 0, 0), base, place + 1, step)
+  later_bump(plan, base, place + 1, step)
+  later_repair(plan.bump(place + 1, step), base, place, step)
+}
+
+proof fn records_join<S: Store>(plan: Plan<S>, base: Plan<S>, first: [Rewrite], second: [Rewrite]) {
+  require base.reads_as(Plan.start(plan.origin()))
+  require base.is_recorded_in(first), plan.is_recorded_in(second)
+  claim plan.after(base).is_recorded_in(first + second)
+
+  if plan is :then(earlier, write) {
+    records_join(earlier, base, first, second[..second.size - 1])
+    later_writes_read_alike(earlier, base)
+    read_at(earlier.after(base), earlier, Spot { place: write.place })
+    prove (first + second)[..first.size + second.size - 1] == first + second[..second.size - 1]
+  } else {
+    prove first + second == first
+  }
+}
+
+// An update that follows its own plan carries on the plan that led up to it.
+proof fn update_extends_plan<S: Store>(
+  plan: Plan<S>,
+  earlier: [Rewrite],
+  before: S,
+  after: S,
+  place: Size,
+  step: Step,
+  record: Update,
+) {
+  spec own = Plan.start(before).update(place, step)
+
+  require plan.is_stored_in(before), plan.is_recorded_in(earlier)
+  require record.follows_plan(before, after, place, step)
+
+  claim plan.update(place, step).is_stored_in(after)
+  claim plan.update(place, step).is_recorded_in(earlier + record.rewrites())
+
+  stored_plan_reads_as_its_row(plan, earlier, before)
+  update_gains_its_power(before, place, step)
+  later_update(before, plan, place, step)
+  later_writes_read_alike(own, plan)
+  prove every at: Place {
+    own.after(plan).digit(at) == own.digit(at) and own.after(plan).link(at) == own.link(at)
+  } by {
+    read_at(own.after(plan), own, Spot { place: at })
+  }
+
+  records_join(own, plan, earlier, record.rewrites())
+}
+
+proof fn series_is_never_idle<S: Store>(row: S, amount: Amount, count: Int, step: Step) {
+  spec plan = Plan.start(row).update_each_bit(amount, count, step)
+
+  require 0 <= count <= amount_bits
+
+  claim identical(plan.origin(), row) and not plan.has_idle_write()
+
+  decreases count
+
+  if count > 0 {
+    series_is_never_idle(row, amount, count - 1, step)
+    one_more_is_never_idle(
+      Plan.start(row).update_each_bit(amount, count - 1, step),
+      count - 1,
+      step,
+    )
+  }
+}
+
+proof fn one_more_is_never_idle<S: Store>(plan: Plan<S>, place: Size, step: Step) {
+  claim plan.update(place, step).has_idle_write() == plan.has_idle_write()
+  claim identical(plan.update(place, step).origin(), plan.origin())
+
+  repair_is_never_idle(plan, place, step)
+  repair_is_never_idle(plan.bump(place + 1, step), place, step)
+  repair_gains_nothing(plan, place, step)
+  repair_gains_nothing(plan.bump(place + 1, step), place, step)
+}
+
+proof fn planned_series_replays<C: AnyCounter, S: Store>(
+  before: C,
+  after: C,
+  row: S,
+  amount: Amount,
+  step: Step,
+  record: Updates,
+) {
+  spec plan = Plan.start(row).update_each_bit(amount, amount.bit_width(), step)
+
+  require Plan.start(row).is_shown_by(before), plan.is_shown_by(after)
+  require plan.is_recorded_in(record.rewrites())
+
+  claim record.replays(before, after)
+
+  series_is_never_idle(row, amount, amount.bit_width(), step)
+  record_replays(plan, before, record.rewrites())
+}
