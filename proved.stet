@@ -1,13 +1,32 @@
 // Laws about several calls, in terms of what a caller can see. This file is only here for its
 // claims, and the package's users can't import it.
 import big
-import ./counters { Counter, Place, PrepareError, PreparedCounter, Update }
+import ./counters { Amount, Counter, Place, PrepareError, PreparedCounter, Update, Updates }
 import ./flat
 
 pub data Change { exponent: Size, is_add: Bool }
 
 spec fn amount(change: Change) -> Int {
   if change.is_add { 1 << change.exponent } else { -(1 << change.exponent) }
+}
+
+// A call with a power of two, or with a whole amount.
+pub type Call = power(Change) | whole(Whole)
+pub data Whole { amount: Amount, is_add: Bool }
+
+spec fn gain(call: Call) -> Int {
+  match call {
+    :power(change) => amount(change)
+    :whole(whole) => if whole.is_add { whole.amount } else { -whole.amount }
+  }
+}
+
+// Whether a counter that's prepared for this many places takes the call.
+fn is_allowed(call: Call, places: Int) -> Bool {
+  match call {
+    :power(change) => change.exponent < places
+    :whole(whole) => whole.amount.bit_width() <= places
+  }
 }
 
 // Whatever came before, the digits that a caller can see change are among four that it's told of.
@@ -29,32 +48,50 @@ pub fn apply(edit counter: Counter, change: Change) -> Update {
   }
 }
 
-fn counter_of(changes: [Change]) -> Counter {
-  claim result.sum() == changes.sum(change => amount(change))
+// Whatever came before, an amount's record has every write, and at most four for each update.
+pub fn apply_whole(edit counter: Counter, whole: Whole) -> Updates {
+  claim counter.sum() == (old counter).sum() + gain(:whole(whole))
+  claim result.replays(old counter, counter)
+  claim (old counter).becomes_by(counter, whole.amount, if whole.is_add { 1 } else { -1 }, result)
+
+  if whole.is_add {
+    counter.add_amount(whole.amount)
+  } else {
+    counter.subtract_amount(whole.amount)
+  }
+}
+
+fn counter_of(calls: [Call]) -> Counter {
+  claim result.sum() == calls.sum(call => gain(call))
 
   var counter = Counter.new()
-  for change in changes { _ = apply(edit counter, change) }
+  for call in calls {
+    match call {
+      :power(change) => _ = apply(edit counter, change)
+      :whole(whole) => _ = apply_whole(edit counter, whole)
+    }
+  }
 
   counter
 }
 
-// No update is ever lost or counted twice.
-pub fn value_of(changes: [Change]) -> big.Integer {
-  claim result.value() == changes.sum(change => amount(change))
+// No power or amount is ever lost or counted twice.
+pub fn value_of(calls: [Call]) -> big.Integer {
+  claim result.value() == calls.sum(call => gain(call))
 
-  counter_of(changes).value()
+  counter_of(calls).value()
 }
 
 // The binary value is that sum's too.
-pub fn binary_of(changes: [Change]) -> Text {
-  claim result.bytes == counters.binary_text(changes.sum(change => amount(change)))
+pub fn binary_of(calls: [Call]) -> Text {
+  claim result.bytes == counters.binary_text(calls.sum(call => gain(call)))
 
-  counter_of(changes).binary()
+  counter_of(calls).binary()
 }
 
-// Two counters are equal exactly when their updates add up to the same number.
-pub fn end_up_equal(a: [Change], b: [Change]) -> Bool {
-  claim result == (a.sum(change => amount(change)) == b.sum(change => amount(change)))
+// Two counters are equal exactly when what they were given adds up to the same number.
+pub fn end_up_equal(a: [Call], b: [Call]) -> Bool {
+  claim result == (a.sum(call => gain(call)) == b.sum(call => gain(call)))
 
   counter_of(a) == counter_of(b)
 }
@@ -79,53 +116,88 @@ pub fn apply_prepared(edit counter: PreparedCounter, change: Change) -> Update {
   }
 }
 
-// Its value is exactly its start plus its updates, and its sign is that sum's.
-pub fn prepared_value_of(places: Int, start: big.Integer, changes: [Change]) -> (big.Integer, Int)
-    fails PrepareError {
-  spec sum = start.value() + changes.sum(change => amount(change))
+pub fn apply_whole_prepared(edit counter: PreparedCounter, whole: Whole) -> Updates {
+  require whole.amount.bit_width() <= counter.places
+  claim counter.sum() == (old counter).sum() + gain(:whole(whole))
+  claim result.replays(old counter, counter)
+  claim (old counter).becomes_by(counter, whole.amount, if whole.is_add { 1 } else { -1 }, result)
 
-  require every change in changes { change.exponent < places }
+  if whole.is_add {
+    counter.add_amount(whole.amount)
+  } else {
+    counter.subtract_amount(whole.amount)
+  }
+}
+
+// Its value is exactly its start plus its powers and amounts, and its sign is that sum's.
+pub fn prepared_value_of(places: Int, start: big.Integer, calls: [Call]) -> (big.Integer, Int)
+    fails PrepareError {
+  spec sum = start.value() + calls.sum(call => gain(call))
+
+  require every call in calls { is_allowed(call, places) }
   claim if succeeds {
     result.0.value() == sum and result.1 == counters.sign_of(sum)
   }
 
   var counter = PreparedCounter.new(places, start)
-  for at, change in changes {
-    invariant counter.sum() == start.value() + changes[..at].sum(each => amount(each))
+  for at, call in calls {
+    invariant counter.sum() == start.value() + calls[..at].sum(each => gain(each))
 
-    _ = apply_prepared(edit counter, change)
+    match call {
+      :power(change) => _ = apply_prepared(edit counter, change)
+      :whole(whole) => _ = apply_whole_prepared(edit counter, whole)
+    }
   }
 
   (counter.value(), counter.sign())
 }
 
 // Its records are those of a counter that was given the start a bit at a time, lowest first.
-pub fn have_same_records(places: Int, start: big.Integer, changes: [Change]) -> Bool
+pub fn have_same_records(places: Int, start: big.Integer, calls: [Call]) -> Bool
     fails PrepareError {
-  require every change in changes { change.exponent < places }
+  require every call in calls { is_allowed(call, places) }
   claim if succeeds { result }
 
   var prepared = PreparedCounter.new(places, start), counter = given_bit_by_bit(start, places)
   proof counters.same_bits_make_twins(prepared, counter, start.value(), places)
-  for change in changes {
+  for call in calls {
     // The same digits and links lead to the same writes, which leave them the same again.
     invariant prepared.places == places and prepared.is_twin_of(counter)
 
     spec prepared_before = prepared
     spec counter_before = counter
-    ours = apply_prepared(edit prepared, change)
-    theirs = apply(edit counter, change)
-    proof counters.twins_stay_twins(
-      prepared_before,
-      prepared,
-      ours,
-      counter_before,
-      counter,
-      theirs,
-      change.exponent,
-      if change.is_add { 1 } else { -1 },
-    )
-    if ours.rewrites() != theirs.rewrites() { return false }
+    match call {
+      :power(change) => {
+        ours = apply_prepared(edit prepared, change)
+        theirs = apply(edit counter, change)
+        proof counters.twins_stay_twins(
+          prepared_before,
+          prepared,
+          ours,
+          counter_before,
+          counter,
+          theirs,
+          change.exponent,
+          if change.is_add { 1 } else { -1 },
+        )
+        if ours.rewrites() != theirs.rewrites() { return false }
+      }
+      :whole(whole) => {
+        ours = apply_whole_prepared(edit prepared, whole)
+        theirs = apply_whole(edit counter, whole)
+        proof counters.twins_stay_twins_by(
+          prepared_before,
+          prepared,
+          ours,
+          counter_before,
+          counter,
+          theirs,
+          whole.amount,
+          if whole.is_add { 1 } else { -1 },
+        )
+        if ours.rewrites() != theirs.rewrites() { return false }
+      }
+    }
   }
 
   true

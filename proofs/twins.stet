@@ -34,6 +34,26 @@ internal spec fn PreparedCounter.becomes(
   record.follows_plan(@digits, after.digits, place, step)
 }
 
+internal spec fn Counter.becomes_by(
+  self,
+  after: Counter,
+  amount: Amount,
+  step: Step,
+  record: Updates,
+) -> Bool {
+  record.follows_plan(@digits, after.digits, amount, step)
+}
+
+internal spec fn PreparedCounter.becomes_by(
+  self,
+  after: PreparedCounter,
+  amount: Amount,
+  step: Step,
+  record: Updates,
+) -> Bool {
+  record.follows_plan(@digits, after.digits, amount, step)
+}
+
 spec fn Plan.has_cells_of<S: Store, T: Store>(self, other: Plan<T>) -> Bool {
   every place: Place {
     @digit(place) == other.digit(place) and @link(place) == other.link(place)
@@ -71,29 +91,38 @@ proof fn same_writes_have_one_record(
   }
 }
 
+proof fn same_writes_read_alike(a: Plan<FlatDigits>, b: Plan<Digits>, place: Int) {
+  require a.has_writes_of(b), place >= 0
+  claim a.digit(place) == b.digit(place) and a.link(place) == b.link(place)
+
+  if a is :then(earlier, _) and b is :then(other, _) {
+    same_writes_read_alike(earlier, other, place)
+  }
+}
+
 proof fn bumps_match(a: Plan<FlatDigits>, b: Plan<Digits>, place: Int, step: Step) {
-  require a.has_writes_of(b), 0 <= place < 1 << 62
+  require a.has_writes_of(b), 0 <= place
   claim a.bump(place, step).has_writes_of(b.bump(place, step))
 
-  same_writes_leave_same_cells(a, b)
+  same_writes_read_alike(a, b, place)
+  same_writes_read_alike(a, b, place + 1)
 }
 
 proof fn repairs_match(a: Plan<FlatDigits>, b: Plan<Digits>, place: Size, step: Step) {
-  require a.has_writes_of(b), a.link(place + 1) < 1 << 61
-
+  require a.has_writes_of(b)
   claim a.repair_above(place, step).has_writes_of(b.repair_above(place, step))
 
-  same_writes_leave_same_cells(a, b)
+  end = place + 1 + a.link(place + 1)
+  same_writes_read_alike(a, b, place + 1)
+  same_writes_read_alike(a, b, end)
+  bumps_match(a.write(end, 0, 0), b.write(end, 0, 0), end + 1, step)
 }
 
-proof fn updates_match(ours: FlatDigits, theirs: Digits, place: Size, step: Step) {
-  spec a = Plan.start(ours)
-  spec b = Plan.start(theirs)
-
-  require a.has_cells_of(b)
-
+proof fn updates_match(a: Plan<FlatDigits>, b: Plan<Digits>, place: Size, step: Step) {
+  require a.has_writes_of(b)
   claim a.update(place, step).has_writes_of(b.update(place, step))
 
+  same_writes_read_alike(a, b, place)
   repairs_match(a, b, place, step)
   bumps_match(
     a.repair_above(place, step).write(place, 0, 0),
@@ -101,7 +130,30 @@ proof fn updates_match(ours: FlatDigits, theirs: Digits, place: Size, step: Step
     place + 1,
     step,
   )
+  bumps_match(a, b, place + 1, step)
   repairs_match(a.bump(place + 1, step), b.bump(place + 1, step), place, step)
+}
+
+proof fn series_match(
+  a: Plan<FlatDigits>,
+  b: Plan<Digits>,
+  amount: Amount,
+  count: Int,
+  step: Step,
+) {
+  require a.has_writes_of(b), 0 <= count <= amount_bits
+  claim a.update_each_bit(amount, count, step).has_writes_of(b.update_each_bit(amount, count, step))
+  decreases count
+
+  if count > 0 {
+    series_match(a, b, amount, count - 1, step)
+    updates_match(
+      a.update_each_bit(amount, count - 1, step),
+      b.update_each_bit(amount, count - 1, step),
+      count - 1,
+      step,
+    )
+  }
 }
 
 internal proof fn twins_stay_twins(
@@ -123,7 +175,31 @@ internal proof fn twins_stay_twins(
 
   claim prepared_after.is_twin_of(counter_after) and ours.rewrites() == theirs.rewrites()
 
-  updates_match(prepared.digits, counter.digits, place, step)
+  updates_match(:start(prepared.digits), :start(counter.digits), place, step)
+  same_writes_leave_same_cells(a, b)
+  same_writes_have_one_record(a, b, ours.rewrites(), theirs.rewrites())
+}
+
+internal proof fn twins_stay_twins_by(
+  prepared: PreparedCounter,
+  prepared_after: PreparedCounter,
+  ours: Updates,
+  counter: Counter,
+  counter_after: Counter,
+  theirs: Updates,
+  amount: Amount,
+  step: Step,
+) {
+  spec a = Plan.start(prepared.digits).update_each_bit(amount, amount.bit_width(), step)
+  spec b = Plan.start(counter.digits).update_each_bit(amount, amount.bit_width(), step)
+
+  require prepared.is_twin_of(counter)
+  require prepared.becomes_by(prepared_after, amount, step, ours)
+  require counter.becomes_by(counter_after, amount, step, theirs)
+
+  claim prepared_after.is_twin_of(counter_after) and ours.rewrites() == theirs.rewrites()
+
+  series_match(:start(prepared.digits), :start(counter.digits), amount, amount.bit_width(), step)
   same_writes_leave_same_cells(a, b)
   same_writes_have_one_record(a, b, ours.rewrites(), theirs.rewrites())
 }
