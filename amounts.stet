@@ -54,6 +54,17 @@ pub spec fn has_one_at(amount: Amount, exponent: Int) -> Bool {
   0 <= exponent < amount_bits and (amount >> exponent) % 2 == 1
 }
 
+// For claims: how many of the amount's lowest bits are 1.
+pub spec fn ones_in(amount: Amount, count: Int) -> Int {
+  decreases count
+
+  if count <= 0 {
+    0
+  } else {
+    ones_in(amount, count - 1) + Int(has_one_at(amount, count - 1))
+  }
+}
+
 inline fn update_each_bit<S: Store>(
   edit row: S,
   amount: Amount,
@@ -66,6 +77,7 @@ inline fn update_each_bit<S: Store>(
   claim row.is_sound() and Plan.start(row).is_in_order(0)
   claim row.total() == (old row).total() + step * amount
   claim result.has_one_for_each_bit(amount) and result.follows_plan(old row, row, amount, step)
+  claim result.rewrites().size <= max_rewrites * ones_in(amount, amount_bits)
 
   var record = Updates {
     slots: [Rewrite { place: 0, before: 0, after: 0 }; amount_bits * max_rewrites],
@@ -79,7 +91,7 @@ inline fn update_each_bit<S: Store>(
     invariant row.total() == (old row).total() + step * low_bits_of(amount, exponent)
     invariant start.update_each_bit(amount, exponent, step).is_stored_in(row)
     invariant start.update_each_bit(amount, exponent, step).is_recorded_in(record.rewrites())
-    invariant record.bits == exponent
+    invariant record.bits == exponent and record.size <= max_rewrites * ones_in(amount, exponent)
     invariant every bit in 0..exponent {
       (record.starts[bit + 1] > record.starts[bit]) == has_one_at(amount, bit)
     }
@@ -105,6 +117,7 @@ inline fn update_each_bit<S: Store>(
   }
 
   proof no_higher_bits(amount)
+  proof no_higher_ones(amount, amount_bits)
   record
 }
 

@@ -196,6 +196,7 @@ pub fn Counter.add_amount(edit self, amount: Amount) -> ignorable Updates {
   claim @sum() == (old self).sum() + amount
   claim result.has_one_for_each_bit(amount) and result.replays(old self, self)
   claim result.follows_plan(old @digits, @digits, amount, 1)
+  claim result.rewrites().size <= max_rewrites * ones_in(amount, amount_bits)
   claim never panics except [climb, "deep recursion"]
   claim terminates
 
@@ -209,6 +210,7 @@ pub fn Counter.subtract_amount(edit self, amount: Amount) -> ignorable Updates {
   claim @sum() == (old self).sum() - amount
   claim result.has_one_for_each_bit(amount) and result.replays(old self, self)
   claim result.follows_plan(old @digits, @digits, amount, -1)
+  claim result.rewrites().size <= max_rewrites * ones_in(amount, amount_bits)
   claim never panics except [climb, "deep recursion"]
   claim terminates
 

@@ -101,6 +101,7 @@ pub fn PreparedCounter.add_amount(edit self, amount: Amount) -> ignorable Update
   claim @sum() == (old self).sum() + amount and @places == old @places
   claim result.has_one_for_each_bit(amount) and result.replays(old self, self)
   claim result.follows_plan(old @digits, @digits, amount, 1)
+  claim result.rewrites().size <= max_rewrites * ones_in(amount, amount_bits)
   claim never panics except [climb, flat.out_of_places]
   claim never allocates
   claim never frees
@@ -117,6 +118,7 @@ pub fn PreparedCounter.subtract_amount(edit self, amount: Amount) -> ignorable U
   claim @sum() == (old self).sum() - amount and @places == old @places
   claim result.has_one_for_each_bit(amount) and result.replays(old self, self)
   claim result.follows_plan(old @digits, @digits, amount, -1)
+  claim result.rewrites().size <= max_rewrites * ones_in(amount, amount_bits)
   claim never panics except [climb, flat.out_of_places]
   claim never allocates
   claim never frees

@@ -52,6 +52,7 @@ pub fn apply(edit counter: Counter, change: Change) -> Update {
 pub fn apply_whole(edit counter: Counter, whole: Whole) -> Updates {
   claim counter.sum() == (old counter).sum() + gain(:whole(whole))
   claim result.replays(old counter, counter)
+  claim if whole.amount == 0 { result.rewrites().is_empty() }
   claim (old counter).becomes_by(counter, whole.amount, if whole.is_add { 1 } else { -1 }, result)
 
   if whole.is_add {
@@ -59,6 +60,28 @@ pub fn apply_whole(edit counter: Counter, whole: Whole) -> Updates {
   } else {
     counter.subtract_amount(whole.amount)
   }
+}
+
+// An amount that's a power of two makes that power's writes.
+pub fn power_is_same_as_amount(counter: Counter, change: Change) -> Bool {
+  require change.exponent < 63
+  claim result
+
+  var first = copy counter, second = copy counter
+  by_power = apply(edit first, change)
+  by_amount =
+    apply_whole(edit second, Whole { amount: 1 << change.exponent, is_add: change.is_add })
+  proof counters.power_records_match(
+    counter,
+    first,
+    second,
+    change.exponent,
+    1 << change.exponent,
+    if change.is_add { 1 } else { -1 },
+    by_power,
+    by_amount,
+  )
+  by_power.rewrites() == by_amount.rewrites()
 }
 
 fn counter_of(calls: [Call]) -> Counter {
@@ -120,6 +143,7 @@ pub fn apply_whole_prepared(edit counter: PreparedCounter, whole: Whole) -> Upda
   require whole.amount.bit_width() <= counter.places
   claim counter.sum() == (old counter).sum() + gain(:whole(whole))
   claim result.replays(old counter, counter)
+  claim if whole.amount == 0 { result.rewrites().is_empty() }
   claim (old counter).becomes_by(counter, whole.amount, if whole.is_add { 1 } else { -1 }, result)
 
   if whole.is_add {
@@ -127,6 +151,27 @@ pub fn apply_whole_prepared(edit counter: PreparedCounter, whole: Whole) -> Upda
   } else {
     counter.subtract_amount(whole.amount)
   }
+}
+
+pub fn prepared_power_is_same_as_amount(counter: PreparedCounter, change: Change) -> Bool {
+  require change.exponent < min(counter.places, 63)
+  claim result
+
+  var first = copy counter, second = copy counter
+  by_power = apply_prepared(edit first, change)
+  by_amount =
+    apply_whole_prepared(edit second, Whole { amount: 1 << change.exponent, is_add: change.is_add })
+  proof counters.prepared_power_records_match(
+    counter,
+    first,
+    second,
+    change.exponent,
+    1 << change.exponent,
+    if change.is_add { 1 } else { -1 },
+    by_power,
+    by_amount,
+  )
+  by_power.rewrites() == by_amount.rewrites()
 }
 
 // Its value is exactly its start plus its powers and amounts, and its sign is that sum's.

@@ -24,6 +24,15 @@ proof fn no_higher_bits(amount: Amount) {
   }
 }
 
+proof fn no_higher_ones(amount: Amount, count: Int) {
+  require amount.bit_width() <= count <= amount_bits
+  claim ones_in(amount, count) == ones_in(amount, amount.bit_width())
+  decreases count
+
+  no_higher_bits(amount)
+  if count > amount.bit_width() { no_higher_ones(amount, count - 1) }
+}
+
 // This plan's writes, made after another's in place of its own start.
 spec fn Plan.after(self, base: Plan<S>) -> Plan<S> {
   match self {
@@ -205,4 +214,79 @@ proof fn planned_series_replays<C: AnyCounter, S: Store>(
 
   series_is_never_idle(row, amount, amount.bit_width(), step)
   record_replays(plan, before, record.rewrites())
+}
+
+proof fn zeros_make_no_update<S: Store>(plan: Plan<S>, exponent: Size, count: Int, step: Step) {
+  require 0 <= count <= exponent < amount_bits
+  claim identical(plan.update_each_bit(1 << exponent, count, step), plan)
+  decreases count
+
+  if count > 0 { zeros_make_no_update(plan, exponent, count - 1, step) }
+}
+
+proof fn power_is_one_update<S: Store>(plan: Plan<S>, exponent: Size, step: Step) {
+  spec amount = 1 << exponent
+
+  require exponent < amount_bits
+
+  claim identical(
+    plan.update_each_bit(amount, amount.bit_width(), step),
+    plan.update(exponent, step),
+  )
+
+  prove amount.bit_width() == exponent + 1 and has_one_at(amount, exponent)
+  zeros_make_no_update(plan, exponent, exponent, step)
+}
+
+proof fn plan_has_one_record<S: Store>(plan: Plan<S>, a: [Rewrite], b: [Rewrite]) {
+  require plan.is_recorded_in(a), plan.is_recorded_in(b)
+  claim a == b
+
+  if plan is :then(earlier, _) {
+    plan_has_one_record(earlier, a[..a.size - 1], b[..b.size - 1])
+  }
+}
+
+internal proof fn power_records_match(
+  before: Counter,
+  after_power: Counter,
+  after_amount: Counter,
+  exponent: Size,
+  amount: Amount,
+  step: Step,
+  by_power: Update,
+  by_amount: Updates,
+) {
+  spec plan = Plan.start(before.digits)
+
+  require exponent < amount_bits, amount == 1 << exponent
+  require before.becomes(after_power, exponent, step, by_power)
+  require before.becomes_by(after_amount, amount, step, by_amount)
+
+  claim by_power.rewrites() == by_amount.rewrites()
+
+  power_is_one_update(plan, exponent, step)
+  plan_has_one_record(plan.update(exponent, step), by_power.rewrites(), by_amount.rewrites())
+}
+
+internal proof fn prepared_power_records_match(
+  before: PreparedCounter,
+  after_power: PreparedCounter,
+  after_amount: PreparedCounter,
+  exponent: Size,
+  amount: Amount,
+  step: Step,
+  by_power: Update,
+  by_amount: Updates,
+) {
+  spec plan = Plan.start(before.digits)
+
+  require exponent < amount_bits, amount == 1 << exponent
+  require before.becomes(after_power, exponent, step, by_power)
+  require before.becomes_by(after_amount, amount, step, by_amount)
+
+  claim by_power.rewrites() == by_amount.rewrites()
+
+  power_is_one_update(plan, exponent, step)
+  plan_has_one_record(plan.update(exponent, step), by_power.rewrites(), by_amount.rewrites())
 }
