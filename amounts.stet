@@ -87,6 +87,7 @@ inline fn update_each_bit<S: Store>(
   }
 
   for exponent in 0..amount.bit_width() {
+    // Each update leaves the runs in order, which is all that the next one needs.
     invariant row.is_sound() and Plan.start(row).is_in_order(0)
     invariant row.total() == (old row).total() + step * low_bits_of(amount, exponent)
     invariant start.update_each_bit(amount, exponent, step).is_stored_in(row)

@@ -185,9 +185,7 @@ pub fn prepared_value_of(places: Int, start: big.Integer, calls: [Call]) -> (big
   }
 
   var counter = PreparedCounter.new(places, start)
-  for at, call in calls {
-    invariant counter.sum() == start.value() + calls[..at].sum(each => gain(each))
-
+  for call in calls {
     match call {
       :power(change) => _ = apply_prepared(edit counter, change)
       :whole(whole) => _ = apply_whole_prepared(edit counter, whole)

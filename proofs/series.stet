@@ -29,7 +29,6 @@ proof fn no_higher_ones(amount: Amount, count: Int) {
   claim ones_in(amount, count) == ones_in(amount, amount.bit_width())
   decreases count
 
-  no_higher_bits(amount)
   if count > amount.bit_width() { no_higher_ones(amount, count - 1) }
 }
 
@@ -79,18 +78,11 @@ proof fn later_writes_read_alike<S: Store>(plan: Plan<S>, base: Plan<S>) {
   if plan is :then(earlier, _) { later_writes_read_alike(earlier, base) }
 }
 
-proof fn read_at<S: Store, T: Store>(a: Plan<S>, b: Plan<T>, spot: Spot) {
-  require a.reads_as(b), spot.place >= 0
-  claim a.digit(spot.place) == b.digit(spot.place) and a.link(spot.place) == b.link(spot.place)
-}
-
 proof fn later_bump<S: Store>(plan: Plan<S>, base: Plan<S>, place: Int, step: Step) {
   require base.reads_as(Plan.start(plan.origin())), place >= 0
   claim identical(plan.after(base).bump(place, step), plan.bump(place, step).after(base))
 
   later_writes_read_alike(plan, base)
-  read_at(plan.after(base), plan, Spot { place })
-  read_at(plan.after(base), plan, Spot { place: place + 1 })
 }
 
 proof fn later_repair<S: Store>(plan: Plan<S>, base: Plan<S>, place: Size, step: Step) {
@@ -100,11 +92,7 @@ proof fn later_repair<S: Store>(plan: Plan<S>, base: Plan<S>, place: Size, step:
     plan.repair_above(place, step).after(base),
   )
 
-  end = place + 1 + plan.link(place + 1)
   later_writes_read_alike(plan, base)
-  read_at(plan.after(base), plan, Spot { place: place + 1 })
-  read_at(plan.after(base), plan, Spot { place: end })
-  later_bump(plan.write(end, 0, 0), base, end + 1, step)
 }
 
 proof fn later_update<S: Store>(row: S, base: Plan<S>, place: Size, step: Step) {
@@ -114,12 +102,8 @@ proof fn later_update<S: Store>(row: S, base: Plan<S>, place: Size, step: Step) 
 
   claim identical(base.update(place, step), plan.update(place, step).after(base))
 
-  read_at(base, plan, Spot { place })
-  repair_gains_nothing(plan, place, step)
   later_repair(plan, base, place, step)
   later_bump(plan.repair_above(place, step).write(place, 0, 0), base, place + 1, step)
-  later_bump(plan, base, place + 1, step)
-  later_repair(plan.bump(place + 1, step), base, place, step)
 }
 
 proof fn records_join<S: Store>(plan: Plan<S>, base: Plan<S>, first: [Rewrite], second: [Rewrite]) {
@@ -130,10 +114,6 @@ proof fn records_join<S: Store>(plan: Plan<S>, base: Plan<S>, first: [Rewrite], 
   if plan is :then(earlier, write) {
     records_join(earlier, base, first, second[..second.size - 1])
     later_writes_read_alike(earlier, base)
-    read_at(earlier.after(base), earlier, Spot { place: write.place })
-    prove (first + second)[..first.size + second.size - 1] == first + second[..second.size - 1]
-  } else {
-    prove first + second == first
   }
 }
 
@@ -159,11 +139,6 @@ proof fn update_extends_plan<S: Store>(
   update_gains_its_power(before, place, step)
   later_update(before, plan, place, step)
   later_writes_read_alike(own, plan)
-  prove every at: Place {
-    own.after(plan).digit(at) == own.digit(at) and own.after(plan).link(at) == own.link(at)
-  } by {
-    read_at(own.after(plan), own, Spot { place: at })
-  }
 
   records_join(own, plan, earlier, record.rewrites())
 }
@@ -194,7 +169,6 @@ proof fn one_more_is_never_idle<S: Store>(plan: Plan<S>, place: Size, step: Step
   repair_is_never_idle(plan, place, step)
   repair_is_never_idle(plan.bump(place + 1, step), place, step)
   repair_gains_nothing(plan, place, step)
-  repair_gains_nothing(plan.bump(place + 1, step), place, step)
 }
 
 proof fn planned_series_replays<C: AnyCounter, S: Store>(
@@ -234,7 +208,6 @@ proof fn power_is_one_update<S: Store>(plan: Plan<S>, exponent: Size, step: Step
     plan.update(exponent, step),
   )
 
-  prove amount.bit_width() == exponent + 1 and has_one_at(amount, exponent)
   zeros_make_no_update(plan, exponent, exponent, step)
 }
 

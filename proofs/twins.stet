@@ -105,17 +105,13 @@ proof fn bumps_match(a: Plan<FlatDigits>, b: Plan<Digits>, place: Int, step: Ste
   claim a.bump(place, step).has_writes_of(b.bump(place, step))
 
   same_writes_read_alike(a, b, place)
-  same_writes_read_alike(a, b, place + 1)
 }
 
 proof fn repairs_match(a: Plan<FlatDigits>, b: Plan<Digits>, place: Size, step: Step) {
   require a.has_writes_of(b)
   claim a.repair_above(place, step).has_writes_of(b.repair_above(place, step))
 
-  end = place + 1 + a.link(place + 1)
   same_writes_read_alike(a, b, place + 1)
-  same_writes_read_alike(a, b, end)
-  bumps_match(a.write(end, 0, 0), b.write(end, 0, 0), end + 1, step)
 }
 
 proof fn updates_match(a: Plan<FlatDigits>, b: Plan<Digits>, place: Size, step: Step) {
@@ -124,14 +120,7 @@ proof fn updates_match(a: Plan<FlatDigits>, b: Plan<Digits>, place: Size, step: 
 
   same_writes_read_alike(a, b, place)
   repairs_match(a, b, place, step)
-  bumps_match(
-    a.repair_above(place, step).write(place, 0, 0),
-    b.repair_above(place, step).write(place, 0, 0),
-    place + 1,
-    step,
-  )
   bumps_match(a, b, place + 1, step)
-  repairs_match(a.bump(place + 1, step), b.bump(place + 1, step), place, step)
 }
 
 proof fn series_match(
@@ -176,7 +165,6 @@ internal proof fn twins_stay_twins(
   claim prepared_after.is_twin_of(counter_after) and ours.rewrites() == theirs.rewrites()
 
   updates_match(:start(prepared.digits), :start(counter.digits), place, step)
-  same_writes_leave_same_cells(a, b)
   same_writes_have_one_record(a, b, ours.rewrites(), theirs.rewrites())
 }
 
@@ -200,7 +188,6 @@ internal proof fn twins_stay_twins_by(
   claim prepared_after.is_twin_of(counter_after) and ours.rewrites() == theirs.rewrites()
 
   series_match(:start(prepared.digits), :start(counter.digits), amount, amount.bit_width(), step)
-  same_writes_leave_same_cells(a, b)
   same_writes_have_one_record(a, b, ours.rewrites(), theirs.rewrites())
 }
 
