@@ -19,7 +19,8 @@ PrepareError is Shown {
 // No update and no request for its sign waits for memory or does a long job. A copy is prepared
 // too, and takes as much memory.
 pub type PreparedCounter {
-  // Exponents have to be below this. The value and the digits may go higher.
+  // Exponents have to be below this, and amounts below 2^places. The value and the digits may go
+  // higher.
   pub readonly places: Size,
   digits: FlatDigits,
 }
