@@ -113,6 +113,23 @@ fn prepared(places: Size, start: Int) -> PreparedCounter {
   PreparedCounter.new(places, big.Integer.from_int(start))
 }
 
+test "a copy's first tick subtracts 3 from 10, and leaves the original alone" {
+  original = prepared(8, 10)
+  var copied = copy original
+  expect copied.subtract_amount(3).rewrites()
+    == [Rewrite { place: 0, before: 0, after: -1 }, Rewrite { place: 1, before: 1, after: 0 }]
+
+  expect copied.value() == big.Integer.from_int(7) and original.value() == big.Integer.from_int(10)
+}
+
+test "a first tick that adds 3 to 255 makes six writes" {
+  var timer = prepared(8, 255)
+  expect timer.add_amount(3).rewrites().map(each => (each.place, each.before, each.after))
+    == [(0, 1, 0), (1, 1, 2), (2, 1, 2), (2, 2, 0), (3, 1, 2), (1, 2, 1)]
+
+  expect timer.value() == big.Integer.from_int(258)
+}
+
 test "a countdown from 12 by amounts runs out, and goes below 0" {
   var timer = prepared(8, 12)
   for sign in [1, 1, 0] {

@@ -70,6 +70,27 @@ test "a countdown from 5 runs out, and goes below 0" {
   expect timer.sign() == -1 and timer.binary() == "-1"
 }
 
+test "preparing leaves only the start's digits, even on one place" {
+  var counter = PreparedCounter.new(1, integer(-1))
+  expect counter.width() == 1 and List.filled_by(3, place => counter.digit(place)) == [-1, 0, 0]
+  expect counter.subtract_power(0).rewrites()
+    == [Rewrite { place: 0, before: -1, after: 0 }, Rewrite { place: 1, before: 0, after: -1 }]
+
+  expect counter.value() == integer(-2)
+}
+
+test "the first three ticks from 10 leave 7" {
+  var timer = PreparedCounter.new(8, integer(10))
+  expect timer.subtract_power(0).rewrites() == [Rewrite { place: 0, before: 0, after: -1 }]
+  expect timer.sign() == 1
+  for _ in 0..2 {
+    timer.subtract_power(0)
+    expect timer.sign() == 1
+  }
+
+  expect timer.value() == integer(7)
+}
+
 test "a negative start has negative digits, and compares by value with any counter" {
   var counter = PreparedCounter.new(4, integer(-13))
   expect List.filled_by(5, place => counter.digit(place)) == [-1, 0, -1, -1, 0]

@@ -1,0 +1,78 @@
+// Checks that a prepared counter's ticks only run instructions that were run before the first of
+// them. Then none can wait for a page of code, wherever the linker and the system put the pages.
+// Counting faults would seldom show one, since the system maps a page's neighbors along with it.
+import exec
+import io
+
+const cases: List<Text> = ["powers", "copy", "carries"]
+
+data Instruction { function: Text, file: Text, line: Text }
+
+// A caller's own functions may hold a call's check of its argument, but none of its work.
+fn Instruction.is_callers(self) -> Bool {
+  ["main#", "ticks."].any(name => @function.starts_with(name))
+    and ["./test/", "./std/", "./prepared.stet"].any(name => @file.starts_with(name))
+}
+
+// Returns all that the caller runs, by address.
+fn instructions_run(case: Str, stage: Str) -> Map<Text, Instruction> {
+  options: List<Text> = ["--dump-instr=yes", "--compress-strings=no", "--compress-pos=no"]
+  _ = exec.output(
+    exec.any_program(
+      "valgrind",
+      options + [
+        "--tool=callgrind",
+        "--callgrind-out-file=tmp/code_pages.out",
+        "tmp/code_pages_caller",
+        case,
+        stage,
+      ],
+    )
+  )
+
+  var all = Map<Text, Instruction>(), function = "", file = ""
+  for line in io.read("tmp/code_pages.out").utf8_lossy().lines() {
+    match line.cut('=') {
+      ("fn", some(name)) => function = name
+      ("fl" | "fi" | "fe", some(name)) => file = name
+      else => if line.starts_with("0x") and line.words().list() is [address, number, ..] {
+        all[address] = Instruction { function, file, line: number }
+      }
+    }
+  }
+
+  all
+}
+
+// Returns the lines that have an instruction which a tick is the first to run.
+fn unprepared_lines(case: Str) -> Set<Text> {
+  prepared = instructions_run(case, "prepare")
+  fresh = instructions_run(case, "tick").filter((address, _) => not prepared.has(address))
+  if not fresh.any((_, each) => each.is_callers()) { panic("expected that the caller ticks") }
+  Set.of(fresh.filter_map((_, each) => {
+    if each.is_callers() { none } else { "{each.file}:{each.line}, in {each.function}" }
+  }))
+}
+
+fn main() {
+  _ = exec.output("valgrind --version") catch exec.RunError { reason: :file(:missing), .. } {
+    skip_file = Env.get("SKIP_FILE") else panic("stet names the file")
+    io.save("{skip_file}", "there's no valgrind")
+    return
+  }
+
+  _ = exec.output("stet build test/callers/ticks.stet -o tmp/code_pages_caller")
+  var failed = List<Text>()
+  for case in cases {
+    lines = unprepared_lines(case)
+    for line in lines {
+      Log.line("in the case {case}, a tick is the first to run {line}")
+    }
+
+    if not lines.is_empty() { failed.push(case) }
+  }
+
+  if not failed.is_empty() {
+    panic("expected that preparing runs all the code for {failed}")
+  }
+}
