@@ -4,7 +4,7 @@
 import exec
 import io
 
-const cases: List<Text> = ["powers", "copy", "carries"]
+const cases: List<Text> = ["powers", "copy", "carries", "drawn"]
 
 data Instruction { function: Text, file: Text, line: Text }
 
