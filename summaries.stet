@@ -31,8 +31,11 @@ const blank_group: Group = [0; group_size]
 
 data Summary { low: Digit, high: Digit }
 
-// Row 0 has the digits themselves.
-pub type Summarized { rows: [List<Group>; top + 1] }
+// Row 0 has the digits themselves. An update's writes are usually close together, so the value of
+// the group that was last written is kept, to save summing it again.
+pub type Summarized { rows: [List<Group>; top + 1], last_number: Size, last_value: Int }
+  claim @last_value == group_worth(group_in(@rows[0], @last_number), 0)
+  claim @last_value.abs() < 2 * group_base
   claim 1 <= @rows[0].size <= max_groups and @rows[top].size == 1
   claim every level in 0..top { summarizes(@rows[level + 1], @rows[level]) }
 
@@ -48,7 +51,8 @@ pub fn Summarized.new(take groups: List<Group>) -> Summarized {
     rows[level + 1] = summarize_row(rows[level])
   }
 
-  Summarized { rows }
+  last_value = value_of(rows[0][0])
+  Summarized { rows, last_number: 0, last_value }
 }
 
 // Returns how many places there are. Any higher one reads as 0.
@@ -72,7 +76,12 @@ pub fn Summarized.set(edit self, place: Place, digit: Digit) {
   claim value_of.calls.size <= 6
 
   var number = place / group_size
-  @rows[0][number][place % group_size] = digit
+  edit group = @rows[0][number]
+  if number != @last_number { (@last_number, @last_value) = (number, value_of(group)) }
+  spec before = group
+  @last_value += Int(digit - group[place % group_size]) << (place % group_size)
+  group[place % group_size] = digit
+  proof write_changes_worth(before, group, place % group_size, 0)
   spec written = @rows[0]
   for level in 0..top {
     invariant @rows[0] == written and 0 <= number < @rows[level].size and @rows[top].size == 1
@@ -82,7 +91,8 @@ pub fn Summarized.set(edit self, place: Place, digit: Digit) {
       summarizes_all_but(@rows[other + 1], @rows[other], if other == level { number } else { -1 })
     }
 
-    summary = summarize(@rows[level][number])
+    value = if level == 0 { @last_value } else { value_of(@rows[level][number]) }
+    summary = summarize(@rows[level][number], value)
     edit above = @rows[level + 1][number / summaries_per_group]
     at = 2 * (number % summaries_per_group)
     if above[at] == summary.low and above[at + 1] == summary.high { return }
@@ -146,7 +156,8 @@ fn summaries_in(row: [Group], number: Size) -> Group {
 
   var above = blank_group
   for at in 0..summaries_per_group {
-    summary = summarize(row.get(number * summaries_per_group + at) else blank_group)
+    group = row.get(number * summaries_per_group + at) else blank_group
+    summary = summarize(group, value_of(group))
     above[2 * at] = summary.low
     above[2 * at + 1] = summary.high
   }
@@ -154,10 +165,9 @@ fn summaries_in(row: [Group], number: Size) -> Group {
   above
 }
 
-fn summarize(group: Group) -> Summary {
+fn summarize(group: Group, value: Int) -> Summary {
+  proved require value == group_worth(group, 0) and value.abs() < 2 * group_base
   claim result.stands_for(group)
-
-  value = value_of(group)
 
   // Digits that cancel get a summary that cancels, so that only a blank group has a blank one.
   if value == 0 and group != blank_group { return Summary { low: -2, high: 1 } }
@@ -170,8 +180,14 @@ fn summarize(group: Group) -> Summary {
 fn value_of(group: Group) -> Int {
   claim result == group_worth(group, 0) and result.abs() <= 2 * group_base - 2
 
+  // The processor can sum these parts side by side.
   var value = 0
-  for digit in reverse group { value = 2 * value + digit }
+  for start in reverse 0..group_size by 8 {
+    var part = 0
+    for at in reverse 0..8 { part = 2 * part + group[start + at] }
+    value = 256 * value + part
+  }
+
   value
 }
 

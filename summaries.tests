@@ -34,7 +34,7 @@ fn groups_of(digits: [Digit]) -> List<Group> {
 }
 
 fn expect_summary_is_right(group: Group) {
-  summary = summarize(group)
+  summary = summarize(group, value_of(group))
   for lead in -2..=2 {
     expect plain_lead(lead, [summary.low, summary.high]) == plain_lead(lead, group)
   }

@@ -12,6 +12,18 @@ proof fn one_more_group(row: [Group], number: Int, at: Int) {
   if at < group_size { one_more_group(row, number, at + 1) }
 }
 
+proof fn write_changes_worth(before: Group, after: Group, at: Int, start: Int) {
+  require 0 <= at < group_size, 0 <= start <= group_size
+  require every other in 0..group_size { other == at or after[other] == before[other] }
+  claim group_worth(after, start)
+    == group_worth(before, start)
+      + if start <= at { (after[at] - before[at]) * (1 << (at - start)) } else { 0 }
+  claim group_worth(after, start).abs() <= (2 << (group_size - start)) - 2
+  decreases group_size - start
+
+  if start < group_size { write_changes_worth(before, after, at, start + 1) }
+}
+
 // Reading down to any group leaves the lead that reading down to its summary does.
 proof fn leads_agree(above: [Group], row: [Group], number: Int) {
   require summarizes(above, row), 0 <= number
