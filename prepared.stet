@@ -52,13 +52,35 @@ pub fn PreparedCounter.new(places: Int, start: big.Integer) -> PreparedCounter f
     }
   }
 
-  claim never panics
+  // Only the rehearsal could panic, and that takes no input.
+  claim never panics except [climb, flat.out_of_places]
+  claim never uses climb except [rehearse]
+  claim never uses flat.out_of_places except [rehearse]
   claim terminates
 
   if not (1 <= places <= max_places) { fail :places_out_of_range }
   proof flat.bit_length_decides(start.value().abs(), places)
   if start.magnitude.bit_length() > places { fail :start_out_of_range }
-  PreparedCounter { places, digits: FlatDigits.new(places, start) }
+  digits = FlatDigits.new(places, start)
+  rehearse()
+  PreparedCounter { places, digits }
+}
+
+// Runs all the code that a tick can, on a scratch counter, so that the system has mapped it. That
+// only helps if a caller's ticks run this same copy of the code. So the calls that do more than
+// pass on their arguments are marked `simd`, which keeps them from being inlined.
+fn rehearse() {
+  var scratch = PreparedCounter { places: 64, digits: FlatDigits.new(64, big.Integer.from_int(0)) }
+
+  // Each call makes every kind of carry and repair, starting from digits of the other sign. At the
+  // top of a group, they also make every kind of summary.
+  for lowest in [0, 28] {
+    for turn in 0..32 { scratch.add_power(lowest + turn % 3) }
+    for turn in 0..32 { scratch.subtract_power(lowest + turn % 3) }
+    for amount in reverse 0..32 { scratch.add_amount(amount << lowest) }
+    for amount in reverse 0..32 { scratch.subtract_amount(amount << lowest) }
+    _ = scratch.sign()
+  }
 }
 
 // Adds 2^exponent.
@@ -97,7 +119,7 @@ pub fn PreparedCounter.subtract_power(edit self, exponent: Size) -> ignorable Up
 
 // Adds an amount that's below 2^places, as one update for each of its 1 bits. So it may rewrite
 // four digits for each.
-pub fn PreparedCounter.add_amount(edit self, amount: Amount) -> ignorable Updates {
+pub simd fn PreparedCounter.add_amount(edit self, amount: Amount) -> ignorable Updates {
   require amount.bit_width() <= @places
   claim @sum() == (old self).sum() + amount and @places == old @places
   claim result.has_one_for_each_bit(amount) and result.replays(old self, self)
@@ -114,7 +136,7 @@ pub fn PreparedCounter.add_amount(edit self, amount: Amount) -> ignorable Update
 }
 
 // Subtracts the amount in the same way. The value may go below 0.
-pub fn PreparedCounter.subtract_amount(edit self, amount: Amount) -> ignorable Updates {
+pub simd fn PreparedCounter.subtract_amount(edit self, amount: Amount) -> ignorable Updates {
   require amount.bit_width() <= @places
   claim @sum() == (old self).sum() - amount and @places == old @places
   claim result.has_one_for_each_bit(amount) and result.replays(old self, self)
@@ -131,7 +153,7 @@ pub fn PreparedCounter.subtract_amount(edit self, amount: Amount) -> ignorable U
 }
 
 // Returns -1, 0 or 1. It reads 32 digits of a summary, however many of the counter's cancel.
-pub fn PreparedCounter.sign(self) -> Int {
+pub simd fn PreparedCounter.sign(self) -> Int {
   claim result == sign_of(@sum())
   claim never panics
   claim never allocates

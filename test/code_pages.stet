@@ -61,18 +61,14 @@ fn main() {
     return
   }
 
-  _ = exec.output("stet build test/callers/ticks.stet -o tmp/code_pages_caller")
-  var failed = List<Text>()
-  for case in cases {
-    lines = unprepared_lines(case)
-    for line in lines {
-      Log.line("in the case {case}, a tick is the first to run {line}")
+  // A build for size makes other copies of the code.
+  for is_small in [false, true] {
+    build: List<Text> = ["build", "test/callers/ticks.stet", "-o", "tmp/code_pages_caller"]
+    _ = exec.output(exec.any_program("stet", if is_small { build + ["--min"] } else { build }))
+    for case in cases {
+      lines = unprepared_lines(case)
+      for line in lines { Log.line("a tick is the first to run {line}") }
+      if not lines.is_empty() { panic("expected that preparing runs all the code of {case}") }
     }
-
-    if not lines.is_empty() { failed.push(case) }
-  }
-
-  if not failed.is_empty() {
-    panic("expected that preparing runs all the code for {failed}")
   }
 }

@@ -48,7 +48,8 @@ fn main() {
     return
   }
 
-  // The code and the stack have their own first faults.
+  // This program's own code and its stack have first faults too. test/code_pages.stet checks the
+  // package's code.
   var small = PreparedCounter.new(1024, big.Integer.from_int(0))
   _ = faults_in_use(edit small)
 
