@@ -11,7 +11,7 @@ data Instruction { function: Text, file: Text, line: Text }
 // A caller's own functions may hold a call's check of its argument, but none of its work.
 fn Instruction.is_callers(self) -> Bool {
   ["main#", "ticks."].any(name => @function.starts_with(name))
-    and ["./test/", "./std/", "./prepared.stet"].any(name => @file.starts_with(name))
+    and ["./callers/", "./std/", "./prepared.stet"].any(name => @file.starts_with(name))
 }
 
 // Returns all that the caller runs, by address.
@@ -63,7 +63,7 @@ fn main() {
 
   // A build for size makes other copies of the code.
   for is_small in [false, true] {
-    build: List<Text> = ["build", "test/callers/ticks.stet", "-o", "tmp/code_pages_caller"]
+    build: List<Text> = ["build", "callers/ticks.stet", "-o", "tmp/code_pages_caller"]
     _ = exec.output(exec.any_program("stet", if is_small { build + ["--min"] } else { build }))
     for case in cases {
       lines = unprepared_lines(case)
