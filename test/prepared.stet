@@ -36,6 +36,23 @@ fn tick_where_every_digit_cancels(places: Size) {
   check(timer.value() == power_of_two(top).mul_int(1000).sub_int(1), "it doesn't wrap")
 }
 
+// A busy machine can stall one round, but not all of them.
+fn tick_below_a_negative_digit() {
+  var timer = PreparedCounter.new(max_places, integer(-32)), fastest = 1s
+  for _ in 0..10 {
+    start = Clock.monotonic()
+    for turn in 0..10_000 {
+      if turn % 2 == 0 { timer.add_power(0) } else { timer.subtract_power(0) }
+      check(timer.sign() == -1, "it stays below 0")
+    }
+
+    fastest = min(fastest, Clock.monotonic() - start)
+    check(timer.value() == integer(-32), "each subtraction undoes an addition")
+  }
+
+  check(fastest < 3us * 10_000, "a tick takes a few microseconds at most")
+}
+
 fn count_down_from_the_top() {
   var timer = PreparedCounter.new(1_000_001, power_of_two(1_000_000))
   for exponent in reverse 0..1_000_000 {
@@ -72,4 +89,5 @@ fn main() {
   count_down_from_the_top()
   make_a_long_run_on_a_copy()
   tick_where_every_digit_cancels(max_places)
+  tick_below_a_negative_digit()
 }
