@@ -90,29 +90,33 @@ inline fn update_codes(
       return Update { writes: :one([own]) }
     }
 
-    _ = try short_link(codes[end + 2])
+    far = try short_link(codes[end + 2])
     prove identical(planned, start.carry(place + end, step).write(place, step, 0))
     cleared = write_code(edit codes, edit gain, place, end, 2 * step, -2 * step)
-    repaired = bump_code(edit codes, edit gain, place, end + 1, step)
+    repaired = bump_code(edit codes, edit gain, place, end + 1, far, step)
     own = write_code(edit codes, edit gain, place, 0, 0, step)
     return Update { writes: :three([cleared, repaired, own]) }
   }
 
-  next_end = 2 + try short_link(codes[2])
+  near = try short_link(codes[2])
+  next_end = 2 + near
   if before == step {
     if codes[end] != two or above * step <= 0 {
       prove identical(planned, start.carry(place, step))
       own = write_code(edit codes, edit gain, place, 0, step, -step)
-      carried = bump_code(edit codes, edit gain, place, 1, step)
+      carried = bump_code(edit codes, edit gain, place, 1, near, step)
       return Update { writes: :two([own, carried]) }
     }
 
-    _ = try short_link(codes[end + 2])
+    far = try short_link(codes[end + 2])
     prove identical(planned, start.carry(place + end, step).carry(place, step))
     cleared = write_code(edit codes, edit gain, place, end, 2 * step, -2 * step)
-    repaired = bump_code(edit codes, edit gain, place, end + 1, step)
+    repaired = bump_code(edit codes, edit gain, place, end + 1, far, step)
     own = write_code(edit codes, edit gain, place, 0, step, -step)
-    carried = bump_code(edit codes, edit gain, place, 1, step)
+
+    // This only needs a link if the repair cleared it, and then the next digit is the repaired one.
+    next_link = if repaired.before == 0 { far + 1 } else { 0 }
+    carried = bump_code(edit codes, edit gain, place, 1, next_link, step)
     return Update { writes: :four([cleared, repaired, own, carried]) }
   }
 
@@ -120,32 +124,36 @@ inline fn update_codes(
   (run_end, wanted) = if above == 0 { (next_end, 2 * step) } else { (1, step) }
   if digit_of(codes[run_end]) != wanted {
     prove identical(planned, start.bump(place + 1, step).write(place, step, 0))
-    carried = bump_code(edit codes, edit gain, place, 1, step)
+    carried = bump_code(edit codes, edit gain, place, 1, near, step)
     own = write_code(edit codes, edit gain, place, 0, 2 * step, -step)
     return Update { writes: :two([carried, own]) }
   }
 
-  _ = try short_link(codes[run_end + 2])
+  far = try short_link(codes[run_end + 2])
   prove identical(
     planned,
     start.bump(place + 1, step).carry(place + run_end, step).write(place, step, 0),
   )
-  carried = bump_code(edit codes, edit gain, place, 1, step)
+  carried = bump_code(edit codes, edit gain, place, 1, near, step)
   cleared = write_code(edit codes, edit gain, place, run_end, 2 * step, -2 * step)
-  repaired = bump_code(edit codes, edit gain, place, run_end + 1, step)
+  repaired = bump_code(edit codes, edit gain, place, run_end + 1, far, step)
   own = write_code(edit codes, edit gain, place, 0, 2 * step, -step)
   Update { writes: :four([carried, cleared, repaired, own]) }
 }
 
-// Does what `bump` does. The next link has to be short, so that one more still fits in a code.
+// Does what `bump` does. The next link has to be short, so that one more still fits in a code. It's
+// passed in, since a caller's build has to show that at every call, and is slow to show it of a
+// link that's read back after other writes.
 inline fn bump_code(
   edit codes: [Code],
   edit gain: Int,
   place: Size,
   at: Int,
+  next_link: Int,
   step: Step,
 ) -> Rewrite {
-  proved require 0 <= at < codes.size - 1 and link_of(codes[at + 1]) + 1 < long_link
+  proved require 0 <= at < codes.size - 1 and 0 <= next_link < long_link - 1
+  proved require digit_of(codes[at]) != 0 or next_link == link_of(codes[at + 1])
   proved require digit_of(codes[at]) != 2 * step and gain.abs() <= 100 and at < headroom
   claim every plan: Plan<Digits> {
     if plan.is_shown_in(old codes, place) {
@@ -158,13 +166,12 @@ inline fn bump_code(
   claim never panics
   claim keeps_page_sound(old codes, codes, gain - old gain)
   claim every other in 0..codes.size { other == at or codes[other] == (old codes)[other] }
-  claim link_of(codes[at]) <= link_of(codes[at + 1]) + 1
+  claim link_of(codes[at]) == if result.before == 0 { next_link + 1 } else { 0 }
   claim digit_of(codes[at]) == digit_of((old codes)[at]) + step
 
   before = digit_of(codes[at])
   if before == 2 * step { never }
-  link = link_of(codes[at + 1]) + 1
-  codes[at] = code_of(before + step, if before == 0 { link } else { 0 })
+  codes[at] = code_of(before + step, if before == 0 { next_link + 1 } else { 0 })
   gain += weight_gain(before, step)
   Rewrite { place: place + at, before, after: before + step }
 }
