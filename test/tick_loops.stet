@@ -18,6 +18,8 @@ fn is_bounded_call(caller: Str, callee: Str) -> Bool {
 
 // Adds the text of each loop that the last function in `path` can reach, by its file and line.
 fn find_loops(path: [Text], edit loops: Map<Text, Text>) {
+  max_depth 100
+
   function = without_module(path[path.size - 1])
   listing = exec.output("stet asm {any_argument(function)} tmp/tick_loops_caller -v") catch _ {
     panic("expected only calls of the package's own functions, but found {path}")
