@@ -16,8 +16,8 @@ PrepareError is Shown {
   }
 }
 
-// No update and no request for its sign waits for memory or does a long job. A copy is prepared
-// too, and takes as much memory.
+// No update, amount or request for its sign does a long job, or waits for a page of its memory or
+// of this package's code. A copy is prepared too, and takes as much memory.
 pub type PreparedCounter {
   // Exponents have to be below this, and amounts below 2^places. The value and the digits may go
   // higher.
