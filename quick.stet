@@ -123,6 +123,7 @@ inline fn update_codes(
   // The carry comes first. It starts a run if it makes a 1 into a 2, or a 0 into a 1 below a run.
   (run_end, wanted) = if above == 0 { (next_end, 2 * step) } else { (1, step) }
   if digit_of(codes[run_end]) != wanted {
+    // No repair is due.
     prove identical(planned, start.bump(place + 1, step).write(place, step, 0))
     carried = bump_code(edit codes, edit gain, place, 1, near, step)
     own = write_code(edit codes, edit gain, place, 0, 2 * step, -step)

@@ -165,10 +165,6 @@ proof fn series_is_never_idle<S: Store>(row: S, amount: Amount, count: Int, step
 proof fn one_more_is_never_idle<S: Store>(plan: Plan<S>, place: Size, step: Step) {
   claim plan.update(place, step).has_idle_write() == plan.has_idle_write()
   claim identical(plan.update(place, step).origin(), plan.origin())
-
-  repair_is_never_idle(plan, place, step)
-  repair_is_never_idle(plan.bump(place + 1, step), place, step)
-  repair_gains_nothing(plan, place, step)
 }
 
 proof fn planned_series_replays<C: AnyCounter, S: Store>(
