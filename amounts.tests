@@ -1,9 +1,8 @@
-import big
 import random
 import sim
-import tasks
-import ./helpers { Change, apply, change_of, counter_of, plain_apply, random_changes }
+import ./helpers { counter_of, panics, plain_apply, random_changes }
 import ./plain { PlainCounter }
+import ./testing/values { apply, apply_prepared, change_of, integer, power_of_two }
 
 fn Counter.move_by(edit self, amount: Int, is_add: Bool) -> ignorable Updates {
   if is_add { @add_amount(amount) } else { @subtract_amount(amount) }
@@ -37,17 +36,12 @@ fn expect_plain_updates(record: Updates, edit model: PlainCounter, amount: Int, 
   expect record.rewrites() == all
 }
 
-fn is_mistake(call: fn()) -> Bool {
-  _ = tasks.isolated(() => call()) catch tasks.StopReport(_) { return true }
-  false
-}
-
 test "adding 10 and subtracting 3 leaves 7" {
   var counter = Counter.new()
   counter.add_amount(10)
   expect counter.binary() == "1010"
   counter.subtract_amount(3)
-  expect counter.value() == big.Integer.from_int(7)
+  expect counter.value() == integer(7)
   expect counter == counter_of([:add(3), :subtract(0)])
 }
 
@@ -67,7 +61,7 @@ test "an amount is taken from a value that's far wider" {
 test "a negative amount is a caller's mistake" {
   sim.allow_panics(1)
   (amount, is_add) = (each(-1, Int.min_value()), each(true, false))
-  expect is_mistake(() => {
+  expect panics(() => {
     var counter = Counter.new()
     counter.move_by(amount, is_add)
   })
@@ -91,13 +85,12 @@ test "the largest amount is 63 updates, and none rewrites over four digits" {
     expect record.rewrites().size >= 63 and record.rewrites_for(1 << 56).is_empty()
   }
 
-  expect counter.value()
-    == big.Integer.from_int(Int.max_value()).mul_int(if is_add { 20 } else { -20 })
+  expect counter.value() == integer(Int.max_value()).mul_int(if is_add { 20 } else { -20 })
 }
 
 test "any mix of powers and amounts has the exact sum and the plain version's writes" (seed: u32) {
   var rng = random.new(seed), counter = Counter.new(), model = PlainCounter {}
-  var sum = big.Integer.from_int(0)
+  var sum = integer(0)
   for change in random_changes(seed, 40) {
     expect apply(edit counter, change).rewrites() == model.apply(change)
     (amount, is_add) = (random_amount(edit rng, 63), change is :add(_))
@@ -109,29 +102,25 @@ test "any mix of powers and amounts has the exact sum and the plain version's wr
   expect model.digits().all(((place, digit)) => counter.digit(place) == digit)
 }
 
-fn prepared(places: Size, start: Int) -> PreparedCounter {
-  PreparedCounter.new(places, big.Integer.from_int(start))
-}
-
 test "a copy's first tick subtracts 3 from 10, and leaves the original alone" {
-  original = prepared(8, 10)
+  original = PreparedCounter.new(8, integer(10))
   var copied = copy original
   expect copied.subtract_amount(3).rewrites()
     == [Rewrite { place: 0, before: 0, after: -1 }, Rewrite { place: 1, before: 1, after: 0 }]
 
-  expect copied.value() == big.Integer.from_int(7) and original.value() == big.Integer.from_int(10)
+  expect copied.value() == integer(7) and original.value() == integer(10)
 }
 
 test "a first tick that adds 3 to 255 makes six writes" {
-  var timer = prepared(8, 255)
+  var timer = PreparedCounter.new(8, integer(255))
   expect timer.add_amount(3).rewrites().map(each => (each.place, each.before, each.after))
     == [(0, 1, 0), (1, 1, 2), (2, 1, 2), (2, 2, 0), (3, 1, 2), (1, 2, 1)]
 
-  expect timer.value() == big.Integer.from_int(258)
+  expect timer.value() == integer(258)
 }
 
 test "a countdown from 12 by amounts runs out, and goes below 0" {
-  var timer = prepared(8, 12)
+  var timer = PreparedCounter.new(8, integer(12))
   for sign in [1, 1, 0] {
     timer.subtract_amount(4)
     expect timer.sign() == sign
@@ -142,7 +131,7 @@ test "a countdown from 12 by amounts runs out, and goes below 0" {
 }
 
 test "an amount of 0 leaves a prepared counter's digits as they are" {
-  var counter = prepared(4, -13)
+  var counter = PreparedCounter.new(4, integer(-13))
   for is_add in [true, false] {
     expect counter.move_by(0, is_add).rewrites().is_empty()
     expect List.filled_by(4, place => counter.digit(place)) == [-1, 0, -1, -1]
@@ -150,16 +139,16 @@ test "an amount of 0 leaves a prepared counter's digits as they are" {
 }
 
 test "amounts carry past the places, with the writes of their powers" {
-  var counter = prepared(4, 15)
+  var counter = PreparedCounter.new(4, integer(15))
   expect counter.add_amount(1).rewrites()
     == [Rewrite { place: 0, before: 1, after: 0 }, Rewrite { place: 1, before: 1, after: 2 }]
   expect counter.add_amount(8).rewrites()
     == [Rewrite { place: 3, before: 1, after: 0 }, Rewrite { place: 4, before: 0, after: 1 }]
-  expect counter.value() == big.Integer.from_int(24)
+  expect counter.value() == integer(24)
 }
 
 test "an amount is taken from a prepared start that's far wider" {
-  var counter = PreparedCounter.new(101, big.Integer.from_int(1).shl(100))
+  var counter = PreparedCounter.new(101, power_of_two(100))
   counter.subtract_amount(4_611_686_018_427_387_905)
   expect "{counter.value()}" == "1267650600223617715478275817471"
 }
@@ -175,17 +164,17 @@ test "a prepared counter takes any amount below 2^places" {
     (5000, Int.max_value()),
   )
   is_add = each(true, false)
-  var counter = prepared(places, 0)
+  var counter = PreparedCounter.new(places, integer(0))
   counter.move_by(amount, is_add)
-  expect counter.value() == big.Integer.from_int(if is_add { amount } else { -amount })
+  expect counter.value() == integer(if is_add { amount } else { -amount })
 }
 
 test "an amount that's negative, or isn't below 2^places, is a caller's mistake" {
   sim.allow_panics(1)
   (places, amount) = each((1, 2), (4, 16), (4, 17), (62, 1 << 62), (4, -1), (64, -1))
   is_add = each(true, false)
-  expect is_mistake(() => {
-    var counter = prepared(places, 0)
+  expect panics(() => {
+    var counter = PreparedCounter.new(places, integer(0))
     counter.move_by(amount, is_add)
   })
 }
@@ -194,14 +183,14 @@ test "a prepared counter has the exact sum and the plain version's writes in any
   var rng = random.new(seed), model = PlainCounter {}
   places = 1 + rng.below(100)
   start = random_amount(edit rng, places) * (1 - 2 * rng.below(2))
-  var counter = prepared(places, start), sum = big.Integer.from_int(start)
+  var counter = PreparedCounter.new(places, integer(start)), sum = integer(start)
   for exponent in 0..63 {
     if (start.abs() >> exponent) % 2 == 1 { _ = model.apply(change_of(exponent, start > 0)) }
   }
 
   for change in random_changes(seed, 40) {
     (exponent, is_add) = (change.exponent() % places, change is :add(_))
-    record = if is_add { counter.add_power(exponent) } else { counter.subtract_power(exponent) }
+    record = apply_prepared(edit counter, change_of(exponent, is_add))
     expect record.rewrites() == model.apply(change_of(exponent, is_add))
     amount = random_amount(edit rng, places)
     expect_plain_updates(counter.move_by(amount, is_add), edit model, amount, is_add)
@@ -212,7 +201,7 @@ test "a prepared counter has the exact sum and the plain version's writes in any
 }
 
 test "a prepared counter's amounts, and reading their records, ask for no memory" {
-  var counter = prepared(63, 0), writes = 0
+  var counter = PreparedCounter.new(63, integer(0)), writes = 0
   bytes = sim.bytes_allocated(() => {
     for turn in 0..100 {
       record = counter.move_by(Int.max_value() - turn, turn % 3 > 0)

@@ -1,10 +1,9 @@
 import big
 import random
 import sim
-import ./helpers {
-  Change, apply, change_of, changes_near_edges, counter_of, plain_apply, plain_sum, random_changes,
-}
+import ./helpers { changes_near_edges, counter_of, plain_apply, plain_sum, random_changes }
 import ./plain { PlainCounter }
+import ./testing/values { Change, apply, change_of, integer }
 
 // Returns the lowest digits, with the lowest first.
 fn Counter.lowest(self, count: Size) -> List<Digit> {
@@ -12,7 +11,7 @@ fn Counter.lowest(self, count: Size) -> List<Digit> {
 }
 
 fn worth(lowest_first: [Digit]) -> big.Integer {
-  var sum = big.Integer.from_int(0)
+  var sum = integer(0)
   for digit in reverse lowest_first { sum = sum.mul_int(2).add_int(digit) }
   sum
 }
@@ -166,7 +165,7 @@ test "the binary value has only 0s and 1s" {
 }
 
 test "the value is the sum when updates are pages apart" (updates: List<(u16, Bool)>) {
-  changes = updates.map(((n, is_add)) => if is_add { Change.add(n) } else { :subtract(n) })
+  changes = updates.map(((n, is_add)) => change_of(n, is_add))
   expect counter_of(changes).value() == plain_sum(changes)
 }
 

@@ -1,21 +1,14 @@
 // What the tests share: lists of updates, and the plain counter that they're checked against.
 import big
 import random
-import ./counters { Counter, Update }
+import tasks
+import ./counters { Counter }
+import ./testing/values { Change, apply, change_of, integer, opposite, power_of_two }
 
-pub type Change = add(Size) | subtract(Size)
-
-pub fn Change.exponent(self) -> Size {
-  match self {
-    :add(exponent) | :subtract(exponent) => exponent
-  }
-}
-
-pub fn apply(edit counter: Counter, change: Change) -> ignorable Update {
-  match change {
-    :add(exponent) => counter.add_power(exponent)
-    :subtract(exponent) => counter.subtract_power(exponent)
-  }
+// A test that expects this to be true has to call `sim.allow_panics` first.
+pub fn panics(call: fn()) -> Bool {
+  _ = tasks.isolated(() => call()) catch tasks.StopReport(_) { return true }
+  false
 }
 
 pub fn counter_of(changes: [Change]) -> Counter {
@@ -27,13 +20,13 @@ pub fn counter_of(changes: [Change]) -> Counter {
 // The plain counter is an ordinary big integer, which carries as far as it has to.
 pub fn plain_apply(sum: big.Integer, change: Change) -> big.Integer {
   match change {
-    :add(exponent) => sum.add(big.Integer.from_int(1).shl(exponent))
-    :subtract(exponent) => sum.sub(big.Integer.from_int(1).shl(exponent))
+    :add(exponent) => sum.add(power_of_two(exponent))
+    :subtract(exponent) => sum.sub(power_of_two(exponent))
   }
 }
 
 pub fn plain_sum(changes: [Change]) -> big.Integer {
-  var sum = big.Integer.from_int(0)
+  var sum = integer(0)
   for change in changes { sum = plain_apply(sum, change) }
   sum
 }
@@ -75,15 +68,4 @@ pub fn changes_near_edges(seed: u32, batches: Size) -> List<Change> {
   }
 
   changes
-}
-
-pub fn change_of(exponent: Size, is_add: Bool) -> Change {
-  if is_add { :add(exponent) } else { :subtract(exponent) }
-}
-
-pub fn opposite(change: Change) -> Change {
-  match change {
-    :add(exponent) => :subtract(exponent)
-    :subtract(exponent) => :add(exponent)
-  }
 }

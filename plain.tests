@@ -2,7 +2,7 @@
 // make the very same writes, since a caller can see them.
 import big
 import ./counters { Digit, Rewrite }
-import ./helpers { Change }
+import ./testing/values { Change }
 
 pub data Cell { digit: Digit = 0, link: Int = 0 }
 

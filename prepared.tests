@@ -1,20 +1,8 @@
 import big
 import random
 import sim
-import tasks
-import ./helpers {
-  Change, apply, change_of, changes_near_edges, counter_of, plain_apply, random_changes,
-}
-
-fn integer(n: Int) -> big.Integer { big.Integer.from_int(n) }
-fn power_of_two(exponent: Size) -> big.Integer { integer(1).shl(exponent) }
-
-fn PreparedCounter.apply(edit self, change: Change) -> ignorable Update {
-  match change {
-    :add(exponent) => @add_power(exponent)
-    :subtract(exponent) => @subtract_power(exponent)
-  }
-}
+import ./helpers { changes_near_edges, counter_of, panics, plain_apply, random_changes }
+import ./testing/values { Change, apply, apply_prepared, change_of, integer, power_of_two }
 
 // Returns the updates that give a counter this value a bit at a time, lowest first.
 fn bit_by_bit(start: big.Integer) -> List<Change> {
@@ -40,7 +28,7 @@ fn expect_same_as_unprepared(places: Size, start: big.Integer, changes: [Change]
   var sum = copy start
   expect prepared.sign() == sum.sign() and prepared.width() == counter.width()
   for change in changes {
-    record = prepared.apply(change)
+    record = apply_prepared(edit prepared, change)
     expect record.rewrites() == apply(edit counter, change).rewrites()
     sum = plain_apply(sum, change)
     expect prepared.sign() == sum.sign() and prepared.width() == counter.width()
@@ -115,22 +103,14 @@ test "there are from 1 to 2^28 places" {
   expect PreparedCounter.new(places, integer(each(0, 1))) fails :places_out_of_range
 }
 
-fn panics(change: Change) -> Bool {
-  _ = tasks.isolated(() => {
-    var counter = PreparedCounter.new(4, integer(0))
-    counter.apply(change)
-  }) catch tasks.StopReport(_) {
-    return true
-  }
-
-  false
-}
-
 test "an exponent that isn't below the places is a caller's mistake" {
   sim.allow_panics(1)
   is_add = each(true, false)
-  expect not panics(change_of(3, is_add))
-  expect panics(change_of(each(4, 5, 1 << 56), is_add))
+  (exponent, is_mistake) = each((3, false), (4, true), (5, true), (1 << 56, true))
+  expect is_mistake == panics(() => {
+    var counter = PreparedCounter.new(4, integer(0))
+    apply_prepared(edit counter, change_of(exponent, is_add))
+  })
 }
 
 test "a carry goes past the places" {
@@ -181,7 +161,7 @@ test "a copy is prepared too, and doesn't change its original" {
   changes = up + up.reversed() + [:add(0)]
   bytes = sim.bytes_allocated(() => {
     for change in changes {
-      copied.apply(change)
+      apply_prepared(edit copied, change)
       _ = copied.sign()
     }
   })
@@ -195,15 +175,12 @@ test "counters of either kind and any size compare as their values do" (seed: u3
   var rng = random.new(seed)
   a = random_start(seed, rng.below(9000))
   b = a.add(random_start(other, rng.below(1 << rng.below(14))))
-  (ours, theirs) = (prepared_at(a, rng.below(100)), prepared_at(b, rng.below(5000)))
+  ours = PreparedCounter.new(a.magnitude.bit_length() + 1 + rng.below(100), a)
+  theirs = PreparedCounter.new(b.magnitude.bit_length() + 1 + rng.below(5000), b)
   expect ours.compare(theirs) == a.compare(b) and (ours == theirs) == (a == b)
   expect ours.compare_unprepared(counter_of(bit_by_bit(b))) == a.compare(b)
   expect theirs.compare_unprepared(counter_of(bit_by_bit(a))) == b.compare(a)
   expect ours.value() == a and theirs.value() == b
-}
-
-fn prepared_at(start: big.Integer, unused: Size) -> PreparedCounter {
-  PreparedCounter.new(start.magnitude.bit_length() + 1 + unused, start)
 }
 
 test "it compares with a counter whose value is too large for memory, or whose top cancels" {
@@ -229,7 +206,8 @@ fn growth(record: Update) -> big.Integer {
 test "an update adds no more than its own power to the size of the digits" (seed: u32) {
   var counter = PreparedCounter.new(300, random_start(seed, 300))
   for change in random_changes(seed, 200) {
-    expect growth(counter.apply(change)).compare(power_of_two(change.exponent())) <= 0
+    expect growth(apply_prepared(edit counter, change)).compare(power_of_two(change.exponent()))
+      <= 0
   }
 }
 
