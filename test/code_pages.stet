@@ -3,6 +3,7 @@
 // Counting faults would seldom show one, since the system maps a page's neighbors along with it.
 import exec
 import io
+import /testing/scripts { check, skip }
 
 const cases: List<Text> = ["powers", "copy", "carries", "drawn"]
 
@@ -48,7 +49,7 @@ fn instructions_run(case: Str, stage: Str) -> Map<Text, Instruction> {
 fn unprepared_lines(case: Str) -> Set<Text> {
   prepared = instructions_run(case, "prepare")
   fresh = instructions_run(case, "tick").filter((address, _) => not prepared.has(address))
-  if not fresh.any((_, each) => each.is_callers()) { panic("expected that the caller ticks") }
+  check(fresh.any((_, each) => each.is_callers()), "the caller ticks")
   Set.of(fresh.filter_map((_, each) => {
     if each.is_callers() { none } else { "{each.file}:{each.line}, in {each.function}" }
   }))
@@ -56,9 +57,7 @@ fn unprepared_lines(case: Str) -> Set<Text> {
 
 fn main() {
   _ = exec.output("valgrind --version") catch exec.RunError { reason: :file(:missing), .. } {
-    skip_file = Env.get("SKIP_FILE") else panic("stet names the file")
-    io.save("{skip_file}", "there's no valgrind")
-    return
+    return skip("there's no valgrind")
   }
 
   // A build for size makes other copies of the code.
@@ -68,7 +67,7 @@ fn main() {
     for case in cases {
       lines = unprepared_lines(case)
       for line in lines { Log.line("a tick is the first to run {line}") }
-      if not lines.is_empty() { panic("expected that preparing runs all the code of {case}") }
+      check(lines.is_empty(), "preparing runs all the code of {case}")
     }
   }
 }

@@ -3,14 +3,10 @@
 import big
 import counters { Counter }
 import random
+import /testing/scripts { check }
+import /testing/values { power_of_two }
 
 const width = 1 << 24
-
-fn check(holds: Bool, what: Str) {
-  if not holds { panic("expected that {what}") }
-}
-
-fn power_of_two(exponent: Size) -> big.Integer { big.Integer.from_int(1).shl(exponent) }
 
 fn flip_under_a_row_of_ones() {
   var counter = Counter.new()

@@ -1,13 +1,7 @@
 // Runs very wide prepared counters through the built code, up to the most places that there can be.
-import big
 import counters { Counter, PreparedCounter, max_places }
-
-fn check(holds: Bool, what: Str) {
-  if not holds { panic("expected that {what}") }
-}
-
-fn integer(n: Int) -> big.Integer { big.Integer.from_int(n) }
-fn power_of_two(exponent: Size) -> big.Integer { integer(1).shl(exponent) }
+import /testing/scripts { check }
+import /testing/values { integer, power_of_two }
 
 fn tick_where_every_digit_cancels(places: Size) {
   top = places - 1
