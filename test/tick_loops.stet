@@ -64,7 +64,7 @@ fn callee_in(line: Str) -> Str? {
 fn main() {
   _ = exec.output("stet build callers/ticks.stet -o tmp/tick_loops_caller")
   var loops = Map<Text, Text>()
-  find_loops(["tick"], edit loops)
+  find_loops(["run_tick"], edit loops)
   if loops.values().sorted() != bounded_loops.sorted() {
     for source, text in loops { Log.line("a tick can reach {source}: {text}") }
     panic("expected just the loops that are known to be bounded, once each")
