@@ -1,6 +1,6 @@
 import random
 import sim
-import ./helpers { counter_of, panics, plain_apply, random_changes }
+import ./helpers { counter_of, panics, plain_apply, random_changes, triples }
 import ./plain { PlainCounter }
 import ./testing/values { apply, apply_prepared, change_of, integer, power_of_two }
 
@@ -43,6 +43,16 @@ test "adding 10 and subtracting 3 leaves 7" {
   counter.subtract_amount(3)
   expect counter.value() == integer(7)
   expect counter == counter_of([:add(3), :subtract(0)])
+}
+
+test "adding 5 to 5 carries at each of its 1 bits" {
+  var counter = Counter.new()
+  counter.add_amount(5)
+  record = counter.add_amount(5)
+  expect triples(record.rewrites_for(0)) == [(0, 1, 0), (1, 0, 1)]
+  expect triples(record.rewrites_for(2)) == [(2, 1, 0), (3, 0, 1)]
+  expect record.rewrites_for(1).is_empty() and record.rewrites_for(63).is_empty()
+  expect counter.value() == integer(10)
 }
 
 test "an amount of 0 leaves a new counter with no width" {
@@ -111,9 +121,17 @@ test "a copy's first tick subtracts 3 from 10, and leaves the original alone" {
   expect copied.value() == integer(7) and original.value() == integer(10)
 }
 
+const ten = PreparedCounter.new(8, integer(10))
+
+test "so does that of a constant's copy" {
+  var copied = copy ten
+  expect triples(copied.subtract_amount(3).rewrites()) == [(0, 0, -1), (1, 1, 0)]
+  expect copied.value() == integer(7) and ten.value() == integer(10)
+}
+
 test "a first tick that adds 3 to 255 makes six writes" {
   var timer = PreparedCounter.new(8, integer(255))
-  expect timer.add_amount(3).rewrites().map(each => (each.place, each.before, each.after))
+  expect triples(timer.add_amount(3).rewrites())
     == [(0, 1, 0), (1, 1, 2), (2, 1, 2), (2, 2, 0), (3, 1, 2), (1, 2, 1)]
 
   expect timer.value() == integer(258)

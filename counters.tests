@@ -1,9 +1,11 @@
 import big
 import random
 import sim
-import ./helpers { changes_near_edges, counter_of, plain_apply, plain_sum, random_changes }
+import ./helpers {
+  changes_near_edges, counter_of, panics, plain_apply, plain_sum, random_changes, triples,
+}
 import ./plain { PlainCounter }
-import ./testing/values { Change, apply, change_of, integer }
+import ./testing/values { Change, apply, change_of, integer, power_of_two }
 
 // Returns the lowest digits, with the lowest first.
 fn Counter.lowest(self, count: Size) -> List<Digit> {
@@ -29,7 +31,7 @@ fn expect_runs_are_in_order(counter: Counter, count: Size) {
 }
 
 // Makes an update, and checks it against every rule. No digit may be at `count` or above.
-fn checked_apply(edit counter: Counter, change: Change, count: Size) {
+fn checked_apply(edit counter: Counter, change: Change, count: Size) -> ignorable Update {
   var replayed = counter.lowest(count)
   sum = plain_apply(worth(replayed), change)
   record = apply(edit counter, change)
@@ -44,6 +46,7 @@ fn checked_apply(edit counter: Counter, change: Change, count: Size) {
   expect counter.sign() == sum.sign() and counter.value() == sum
   expect counter.width() == (replayed.find_last_where(digit => digit != 0) else -1) + 1
   expect_runs_are_in_order(counter, count)
+  record
 }
 
 test "a carry is put off, and repaired by the next update below it" {
@@ -93,14 +96,32 @@ test "going back and forth over a long row of ones never starts a long carry" {
   }
 }
 
-test "a 2 is found from the far end of a run that crosses several pages" {
-  sign = each(i8(1), -1)
-  up_and_down = List.filled_by(401, at => 200 - (at - 200).abs())
-  var counter =
-    counter_of(up_and_down.map(n => if sign > 0 { Change.add(n) } else { :subtract(n) }))
-  expect counter.lowest(202) == [0] + List.filled(199, sign) + [2 * sign, 0]
-  checked_apply(edit counter, if sign > 0 { :add(0) } else { :subtract(0) }, 210)
-  expect counter.lowest(202) == List.filled(200, sign) + [0, sign]
+test "a 2 is found from the far end of a run, on one page or across several" {
+  (top, sign) = (each(200, 10_000), each(i8(1), -1))
+  up_and_down = List.filled_by(2 * top + 1, at => top - (at - top).abs())
+  var counter = counter_of(up_and_down.map(n => change_of(n, sign > 0)))
+  expect counter.lowest(top + 2) == [0] + List.filled(top - 1, sign) + [2 * sign, 0]
+  expect counter.digits.used_page_numbers().size == if top == 200 { 1 } else { 3 }
+
+  record = checked_apply(edit counter, change_of(0, sign > 0), top + 10)
+  expect triples(record.rewrites()) == [(top, 2 * sign, 0), (top + 1, 0, sign), (0, 0, sign)]
+  expect counter.lowest(top + 2) == List.filled(top, sign) + [0, sign]
+  expect counter.value() == power_of_two(top).mul_int(3).sub_int(1).mul_int(sign)
+}
+
+test "an exponent outside 0 to 2^56 is a caller's mistake" {
+  sim.allow_panics(1)
+  (exponent, is_add) = (each(-1, (1 << 56) + 1), each(true, false))
+  expect panics(() => {
+    var counter = Counter.new()
+    if is_add { counter.add_power(exponent) } else { counter.subtract_power(exponent) }
+  })
+}
+
+test "so is reading the digit at a negative place" {
+  sim.allow_panics(1)
+  place = each(-1, 0)
+  expect panics(() => { _ = Counter.new().digit(place) }) == (place < 0)
 }
 
 test "the largest exponent can carry" {
@@ -118,6 +139,13 @@ test "the top digit doesn't settle the sign" {
   expect counter.sign() == 0 and counter == Counter.new()
   counter.subtract_power(0)
   expect counter.sign() == -1 and counter != Counter.new()
+}
+
+test "readings leave digits that cancel as they are" {
+  counter = counter_of([:add(2), :subtract(1), :subtract(0), :subtract(0)])
+  expect counter.sign() == 0 and counter.value() == integer(0) and counter.binary() == "0"
+  expect counter == Counter.new()
+  expect counter.width() == 3 and counter.lowest(3) == [0, -2, 1]
 }
 
 test "the lowest digit can settle a comparison of wide counters" {

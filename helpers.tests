@@ -2,13 +2,18 @@
 import big
 import random
 import tasks
-import ./counters { Counter }
+import ./counters { Counter, Digit, Rewrite }
 import ./testing/values { Change, apply, change_of, integer, opposite, power_of_two }
 
 // A test that expects this to be true has to call `sim.allow_panics` first.
 pub fn panics(call: fn()) -> Bool {
   _ = tasks.isolated(() => call()) catch tasks.StopReport(_) { return true }
   false
+}
+
+// Returns each write as its place, the digit before and the digit after.
+pub fn triples(writes: [Rewrite]) -> List<(Int, Digit, Digit)> {
+  writes.map(each => (Int(each.place), each.before, each.after))
 }
 
 pub fn counter_of(changes: [Change]) -> Counter {

@@ -103,6 +103,27 @@ test "there are from 1 to 2^28 places" {
   expect PreparedCounter.new(places, integer(each(0, 1))) fails :places_out_of_range
 }
 
+fn failure_text(places: Int, start: Int) -> Text? {
+  _ = PreparedCounter.new(places, integer(start)) catch failure { return "{failure}" }
+  none
+}
+
+test "a failure says which argument is wrong, and the places come first" {
+  expect failure_text(0, 5) == "a prepared counter has from 1 to 2^28 places"
+  expect failure_text(2, 4) == "a prepared counter has to start less than 2^places away from 0"
+}
+
+test "the sign and the width follow updates on both sides of a group's edge" {
+  var counter = PreparedCounter.new(100, integer(0))
+  changes = [Change.add(31), :add(32), :subtract(31), :subtract(31), :subtract(31), :subtract(0)]
+  readings = changes.map(change => {
+    apply_prepared(edit counter, change)
+    (counter.sign(), counter.width())
+  })
+
+  expect readings == [(1, 32), (1, 33), (1, 33), (1, 33), (0, 0), (-1, 1)]
+}
+
 test "an exponent that isn't below the places is a caller's mistake" {
   sim.allow_panics(1)
   is_add = each(true, false)
