@@ -38,33 +38,6 @@ pub fn Updates.rewrites_for(self, exponent: Size) -> [Rewrite] {
   @slots[@starts[exponent]..@starts[exponent + 1]]
 }
 
-// For claims: what `Update.replays` says, of all the writes.
-pub spec fn Updates.replays<C: AnyCounter>(self, before: C, after: C) -> Bool {
-  writes_replay(@rewrites(), before, after)
-}
-
-// For claims: whether there was an update for each 1 bit of the amount, and for no other bit.
-pub spec fn Updates.has_one_for_each_bit(self, amount: Amount) -> Bool {
-  every exponent: Size {
-    (@rewrites_for(exponent).size > 0) == has_one_at(amount, exponent)
-  }
-}
-
-pub spec fn has_one_at(amount: Amount, exponent: Int) -> Bool {
-  0 <= exponent < amount_bits and (amount >> exponent) % 2 == 1
-}
-
-// For claims: how many of the amount's lowest bits are 1.
-pub spec fn ones_in(amount: Amount, count: Int) -> Int {
-  decreases count
-
-  if count <= 0 {
-    0
-  } else {
-    ones_in(amount, count - 1) + Int(has_one_at(amount, count - 1))
-  }
-}
-
 inline fn update_each_bit<S: Store>(
   edit row: S,
   amount: Amount,

@@ -1,12 +1,13 @@
-// Makes the usual update straight on one page's bytes. It makes the same writes, in the same order,
-// as `update_anywhere`, which takes over near a page's end, on a blank page and at a long link.
+// Makes a Counter's usual update straight on one page's bytes. It makes the same writes, in the
+// same order, as `update_anywhere` in general.stet, which takes over near a page's end, on a blank
+// page and at a long link.
 //
 // Each shape of record has a branch of its own, so that its size and many of its digits are
 // constants. Every branch tests all that it needs before its first write, and then says which of
 // the plan's steps it stands for.
 part of counters
 
-inline fn update(edit row: Digits, place: Size, step: Step) -> Update {
+inline fn update_quickly(edit row: Digits, place: Size, step: Step) -> Update {
   proved require row.is_sound() and Plan.start(row).is_in_order(0)
   claim row.is_sound() and result.follows_plan(old row, row, place, step)
 
