@@ -7,9 +7,12 @@ pub type Amount = Int where it >= 0
 
 const amount_bits = 63
 
+// The most digits that one amount rewrites.
+const max_amount_rewrites = amount_bits * max_rewrites
+
 // The record of the updates that an amount made. It's held inline, so it costs no allocation.
 pub type Updates {
-  slots: [Rewrite; amount_bits * max_rewrites],
+  slots: [Rewrite; max_amount_rewrites],
   size: Size,
 
   // The writes for bit n are in starts[n]..starts[n + 1], if n is below `bits`.
@@ -24,7 +27,7 @@ pub type Updates {
 
 // Returns every write of every update, in order. A place that was written twice is there twice.
 pub fn Updates.rewrites(self) -> [Rewrite] {
-  claim result.size <= 252
+  claim result.size <= max_amount_rewrites
 
   @slots[..@size]
 }
@@ -53,7 +56,7 @@ inline fn update_each_bit<S: Store>(
   claim result.rewrites().size <= max_rewrites * ones_in(amount, amount_bits)
 
   var record = Updates {
-    slots: [Rewrite { place: 0, before: 0, after: 0 }; amount_bits * max_rewrites],
+    slots: [Rewrite { place: 0, before: 0, after: 0 }; max_amount_rewrites],
     size: 0,
     starts: [0; amount_bits + 1],
     bits: 0,

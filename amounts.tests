@@ -86,6 +86,9 @@ test "an amount that's a power of two makes that power's writes" (seed: u32) {
   }
 }
 
+// The claims use these names, and callers are promised these numbers.
+expect max_rewrites == 4 and max_amount_rewrites == 252
+
 test "the largest amount is 63 updates, and none rewrites over four digits" {
   is_add = each(true, false)
   var counter = Counter.new(), model = PlainCounter {}

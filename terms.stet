@@ -37,10 +37,6 @@ pub spec fn digit_after(counter: any AnyCounter, writes: [Rewrite], place: Place
   digit_after(counter, writes[..writes.size - 1], place)
 }
 
-pub spec fn Counter.digit_after(self, writes: [Rewrite], place: Place) -> Digit {
-  digit_after(self, writes, place)
-}
-
 // What `Update.replays` says, of all the writes.
 pub spec fn Updates.replays<C: AnyCounter>(self, before: C, after: C) -> Bool {
   writes_replay(@rewrites(), before, after)
