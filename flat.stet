@@ -18,13 +18,13 @@ pub const max_places = 1 << 28
 const spare_places = 64
 
 pub type FlatDigits {
-  digits: Summarized,
+  summarized: Summarized,
 
   // The place that each link leads to. The links themselves would all start as 0, and the allocator
   // can hand over a block of zeros without touching it.
   ends: List<u32>,
 }
-  claim @ends.size == @digits.size()
+  claim @ends.size == @summarized.size()
 
 // Its digits are the bits of the start's magnitude, with the start's sign.
 pub fn FlatDigits.new(places: Size, start: big.Integer) -> FlatDigits {
@@ -37,7 +37,7 @@ pub fn FlatDigits.new(places: Size, start: big.Integer) -> FlatDigits {
 
   count = (places + spare_places).ceil_div(group_size)
   row = FlatDigits {
-    digits: Summarized.new(List.filled_by(count, number => bits_in_group(start, number))),
+    summarized: Summarized.new(List.filled_by(count, number => bits_in_group(start, number))),
     ends: List.filled_by(count * group_size, place => u32(place)),
   }
 
@@ -67,27 +67,27 @@ pub fn FlatDigits.sign(self) -> Int {
   claim result == @total().clamp(-1, 1)
 
   proof worth_is_the_rows(self, 0)
-  @digits.sign()
+  @summarized.sign()
 }
 
 pub FlatDigits is Store {
   inline fn get(self, place: Place) -> Cell {
     end = @ends.get(place) else return Cell {}
-    Cell { digit: @digits.digit(place), link: Int(end) - place }
+    Cell { digit: @summarized.digit(place), link: Int(end) - place }
   }
 
-  inline fn digit(self, place: Place) -> Digit { @digits.digit(place) }
+  inline fn digit(self, place: Place) -> Digit { @summarized.digit(place) }
 
   fn set(edit self, place: Place, cell: Cell) {
     if place >= @ends.size or cell.link > @ends.size - place { out_of_places() }
     @ends[place] = u32(place + cell.link)
-    @digits.set(place, cell.digit)
+    @summarized.set(place, cell.digit)
   }
 
-  fn width(self) -> Int { @digits.width(@ends.size) }
+  fn width(self) -> Int { @summarized.width(@ends.size) }
 
   fn used_words(self, count: Place) -> Place {
-    @digits.width(min(count, @ends.size) * word_size).ceil_div(word_size)
+    @summarized.width(min(count, @ends.size) * word_size).ceil_div(word_size)
   }
 
   fn used_page_numbers(self) -> List<Size> {
@@ -96,7 +96,7 @@ pub FlatDigits is Store {
       decreases count
 
       numbers.push(count - 1)
-      count = @digits.width((count - 1) * page_size).ceil_div(page_size)
+      count = @summarized.width((count - 1) * page_size).ceil_div(page_size)
     }
 
     numbers
@@ -105,14 +105,14 @@ pub FlatDigits is Store {
   fn word_value(self, number: Place) -> i128 {
     proof word_is_two_groups(self, number)
     if number >= @ends.size.ceil_div(word_size) { return 0 }
-    i128(@digits.group_value(2 * number + 1)) * group_base + @digits.group_value(2 * number)
+    i128(@summarized.group_value(2 * number + 1)) * group_base + @summarized.group_value(2 * number)
   }
 
   spec fn cell(self, place: Int) -> Cell {
     opaque
 
     if not (0 <= place < @ends.size) { return Cell {} }
-    Cell { digit: digit_in(@digits.groups(), place), link: max(@ends[place] - place, 0) }
+    Cell { digit: digit_in(@summarized.groups(), place), link: max(@ends[place] - place, 0) }
   }
 
   spec fn is_sound(self) -> Bool {

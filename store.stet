@@ -9,7 +9,7 @@ import ./pages { Cell, Digit, Place, page_size, word_size, words_per_page }
 pub const max_words = 1 << 57
 pub const max_pages = max_words / words_per_page
 
-// Has a cell for every place, which is blank until it's set.
+// Has a cell for every place, which is blank until it's set. A "row" is always one whole store.
 pub trait Store {
   // For claims: what's stored for a place.
   spec cell(self, place: Int) -> Cell

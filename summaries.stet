@@ -1,13 +1,14 @@
 // Keeps a fixed number of digits, so that their sign is known without reading them all.
 //
-// Read a row of digits from the top, and call the number that they've made so far the "lead". The
+// Read some digits from the top, and call the number that they've made so far the "lead". The
 // digits that are left are worth less than 2 in its lowest place, so a lead of 2 or more settles
 // the sign, and so does one of -2 or less. All that matters about a group of 32 digits, then, is
 // what it does to a lead of -1, 0 or 1, and there are always two digits that do the same. They're
 // the group's "summary".
 //
-// The summaries of a row's groups make another row, which is 16 times shorter and has the same
-// sign. The seventh row is a single group. A write changes at most one summary in each row.
+// The digits themselves are level 0. The summaries of a level's groups make the next, which is 16
+// times shorter and has the same sign. Level 6 is a single group. A write changes at most one
+// summary on each level.
 
 part proofs/leads
 
@@ -19,7 +20,7 @@ pub const group_base = 1 << group_size
 const summaries_per_group = group_size / 2
 const top = 6
 
-// The most groups that come down to one in the top row.
+// The most groups that come down to one on the top level.
 pub const max_groups = 1 << (4 * top)
 
 type Level = Int where 0 <= it <= top
@@ -31,37 +32,37 @@ const blank_group: Group = [0; group_size]
 
 data Summary { low: Digit, high: Digit }
 
-// Row 0 has the digits themselves. An update's writes are usually close together, so the value of
+// Level 0 has the digits themselves. An update's writes are usually close together, so the value of
 // the group that was last written is kept, to save summing it again.
-pub type Summarized { rows: [List<Group>; top + 1], last_number: Size, last_value: Int }
-  claim @last_value == group_worth(group_in(@rows[0], @last_number), 0)
+pub type Summarized { levels: [List<Group>; top + 1], last_number: Size, last_value: Int }
+  claim @last_value == group_worth(group_in(@levels[0], @last_number), 0)
   claim @last_value.abs() < 2 * group_base
-  claim 1 <= @rows[0].size <= max_groups and @rows[top].size == 1
-  claim every level in 0..top { summarizes(@rows[level + 1], @rows[level]) }
+  claim 1 <= @levels[0].size <= max_groups and @levels[top].size == 1
+  claim every level in 0..top { summarizes(@levels[level + 1], @levels[level]) }
 
 pub fn Summarized.new(take groups: List<Group>) -> Summarized {
   require 1 <= groups.size <= max_groups
   claim result.groups() == groups
 
-  var rows = [List<Group>(); top + 1]
-  rows[0] = groups
+  var levels = [List<Group>(); top + 1]
+  levels[0] = groups
   for level in 0..top {
-    invariant rows[0] == old groups and 1 <= rows[level].size <= 1 << (4 * (top - level))
+    invariant levels[0] == old groups and 1 <= levels[level].size <= 1 << (4 * (top - level))
 
-    rows[level + 1] = summarize_row(rows[level])
+    levels[level + 1] = summarize_level(levels[level])
   }
 
-  last_value = value_of(rows[0][0])
-  Summarized { rows, last_number: 0, last_value }
+  last_value = value_of(levels[0][0])
+  Summarized { levels, last_number: 0, last_value }
 }
 
 // Returns how many places there are. Any higher one reads as 0.
-pub fn Summarized.size(self) -> Int { @rows[0].size * group_size }
+pub fn Summarized.size(self) -> Int { @levels[0].size * group_size }
 
 pub inline fn Summarized.digit(self, place: Place) -> Digit {
   claim result == digit_in(@groups(), place)
 
-  group = @rows[0].get(place / group_size) else return 0
+  group = @levels[0].get(place / group_size) else return 0
   group[place % group_size]
 }
 
@@ -72,28 +73,32 @@ pub fn Summarized.set(edit self, place: Place, digit: Digit) {
     other == place or digit_in(@groups(), other) == digit_in((old self).groups(), other)
   }
 
-  // It sums one group in each row at most.
+  // It sums one group on each level at most.
   claim value_of.calls.size <= 6
 
   var number = place / group_size
-  edit group = @rows[0][number]
+  edit group = @levels[0][number]
   if number != @last_number { (@last_number, @last_value) = (number, value_of(group)) }
   spec before = group
   @last_value += Int(digit - group[place % group_size]) << (place % group_size)
   group[place % group_size] = digit
   proof write_changes_worth(before, group, place % group_size, 0)
-  spec written = @rows[0]
+  spec written = @levels[0]
   for level in 0..top {
-    invariant @rows[0] == written and 0 <= number < @rows[level].size and @rows[top].size == 1
+    invariant @levels[0] == written and 0 <= number < @levels[level].size and @levels[top].size == 1
 
     // Only the summary of the group that was just written can be out of date.
     invariant every other in 0..top {
-      summarizes_all_but(@rows[other + 1], @rows[other], if other == level { number } else { -1 })
+      summarizes_all_but(
+        @levels[other + 1],
+        @levels[other],
+        if other == level { number } else { -1 },
+      )
     }
 
-    value = if level == 0 { @last_value } else { value_of(@rows[level][number]) }
-    summary = summarize(@rows[level][number], value)
-    edit above = @rows[level + 1][number / summaries_per_group]
+    value = if level == 0 { @last_value } else { value_of(@levels[level][number]) }
+    summary = summarize(@levels[level][number], value)
+    edit above = @levels[level + 1][number / summaries_per_group]
     at = 2 * (number % summaries_per_group)
     if above[at] == summary.low and above[at + 1] == summary.high { return }
     above[at] = summary.low
@@ -106,57 +111,57 @@ pub fn Summarized.set(edit self, place: Place, digit: Digit) {
 pub fn Summarized.sign(self) -> Int {
   claim result == worth_from(@groups(), 0).clamp(-1, 1)
 
-  proof rows_have_one_sign(self, top)
-  value_of(@rows[top][0]).sign()
+  proof levels_have_one_sign(self, top)
+  value_of(@levels[top][0]).sign()
 }
 
 // Returns the number that one group's digits make by themselves.
 pub fn Summarized.group_value(self, number: Place) -> Int {
   claim result == group_worth(group_in(@groups(), number), 0) and result.abs() < 2 * group_base
 
-  if @rows[0].get(number) is some(group) { value_of(group) } else { 0 }
+  if @levels[0].get(number) is some(group) { value_of(group) } else { 0 }
 }
 
-// Looks at the lowest `count` places of a row. Returns one more than the highest of them whose
-// digit isn't 0, or 0 if there's no such place. It reads at most two groups in each row.
+// Looks at the lowest `count` places of a level. Returns one more than the highest of them whose
+// digit isn't 0, or 0 if there's no such place. It reads at most two groups on each level.
 pub fn Summarized.width(self, count: Place, level: Level = 0) -> Size {
-  claim result <= min(count, @rows[level].size * group_size)
-  claim result == 0 or digit_in(@rows[level], result - 1) != 0
-  claim every place in result..count { digit_in(@rows[level], place) == 0 }
+  claim result <= min(count, @levels[level].size * group_size)
+  claim result == 0 or digit_in(@levels[level], result - 1) != 0
+  claim every place in result..count { digit_in(@levels[level], place) == 0 }
   decreases top - level
 
-  row = @rows[level]
-  end = min(count, row.size * group_size)
+  groups = @levels[level]
+  end = min(count, groups.size * group_size)
   if end == 0 { return 0 }
   last = (end - 1) / group_size
-  found = width_of(row[last], end - last * group_size)
+  found = width_of(groups[last], end - last * group_size)
   if found > 0 { return last * group_size + found }
   if level == top { return 0 }
 
-  // The row above says which of the lower groups are blank.
+  // The level above says which of the lower groups are blank.
   above = @width(2 * last, level + 1)
-  proof blank_summaries_have_blank_groups(@rows[level + 1], row, (above + 1) / 2, last)
+  proof blank_summaries_have_blank_groups(@levels[level + 1], groups, (above + 1) / 2, last)
   if above == 0 { return 0 }
-  proof used_summary_has_a_used_group(@rows[level + 1], row, above - 1)
+  proof used_summary_has_a_used_group(@levels[level + 1], groups, above - 1)
   number = (above - 1) / 2
-  number * group_size + width_of(row[number], group_size)
+  number * group_size + width_of(groups[number], group_size)
 }
 
-fn summarize_row(row: [Group]) -> List<Group> {
-  claim summarizes(result, row)
+fn summarize_level(groups: [Group]) -> List<Group> {
+  claim summarizes(result, groups)
 
-  List.filled_by(row.size.ceil_div(summaries_per_group), number => summaries_in(row, number))
+  List.filled_by(groups.size.ceil_div(summaries_per_group), number => summaries_in(groups, number))
 }
 
-// Returns one group of the row above this one.
-fn summaries_in(row: [Group], number: Size) -> Group {
+// Returns one group of the level above this one.
+fn summaries_in(groups: [Group], number: Size) -> Group {
   claim every at in 0..summaries_per_group {
-    summary_at(result, at).stands_for(group_in(row, number * summaries_per_group + at))
+    summary_at(result, at).stands_for(group_in(groups, number * summaries_per_group + at))
   }
 
   var above = blank_group
   for at in 0..summaries_per_group {
-    group = row.get(number * summaries_per_group + at) else blank_group
+    group = groups.get(number * summaries_per_group + at) else blank_group
     summary = summarize(group, value_of(group))
     above[2 * at] = summary.low
     above[2 * at + 1] = summary.high
@@ -201,12 +206,12 @@ fn width_of(group: Group, count: Size) -> Size {
 
 // The claims above are written in terms of these definitions, which are never compiled.
 
-pub spec fn Summarized.groups(self) -> [Group] { @rows[0] }
+pub spec fn Summarized.groups(self) -> [Group] { @levels[0] }
 
-pub spec fn group_in(row: [Group], number: Int) -> Group { row.get(number) else blank_group }
+pub spec fn group_in(groups: [Group], number: Int) -> Group { groups.get(number) else blank_group }
 
-pub spec fn digit_in(row: [Group], place: Int) -> Digit {
-  if place < 0 { 0 } else { group_in(row, place / group_size)[place % group_size] }
+pub spec fn digit_in(groups: [Group], place: Int) -> Digit {
+  if place < 0 { 0 } else { group_in(groups, place / group_size)[place % group_size] }
 }
 
 // The number that a group's digits make, from this one up.
@@ -216,23 +221,25 @@ pub spec fn group_worth(group: Group, start: Int) -> Int {
   if 0 <= start < group_size { group[start] + 2 * group_worth(group, start + 1) } else { 0 }
 }
 
-// The number that a row's digits make, from this place up.
-pub spec fn worth_from(row: [Group], place: Int) -> Int {
-  decreases row.size * group_size - place
+// The number that a level's digits make, from this place up.
+pub spec fn worth_from(groups: [Group], place: Int) -> Int {
+  decreases groups.size * group_size - place
 
-  if place >= row.size * group_size { return 0 }
-  digit_in(row, place) + 2 * worth_from(row, place + 1)
+  if place >= groups.size * group_size { return 0 }
+  digit_in(groups, place) + 2 * worth_from(groups, place + 1)
 }
 
-// Whether one row has the summaries of another's groups.
-spec fn summarizes(above: [Group], row: [Group]) -> Bool { summarizes_all_but(above, row, -1) }
+// Whether one level has the summaries of another's groups.
+spec fn summarizes(above: [Group], groups: [Group]) -> Bool {
+  summarizes_all_but(above, groups, -1)
+}
 
-spec fn summarizes_all_but(above: [Group], row: [Group], skipped: Int) -> Bool {
-  above.size == row.size.ceil_div(summaries_per_group)
+spec fn summarizes_all_but(above: [Group], groups: [Group], skipped: Int) -> Bool {
+  above.size == groups.size.ceil_div(summaries_per_group)
     and every number in 0..above.size * summaries_per_group {
       number == skipped
         or summary_at(above[number / summaries_per_group], number % summaries_per_group)
-          .stands_for(group_in(row, number))
+          .stands_for(group_in(groups, number))
     }
 }
 

@@ -51,7 +51,7 @@ proof fn worth_is_the_rows(row: FlatDigits, start: Int) {
 
   require 0 <= start
 
-  claim row.worth(start, end) == worth_from(row.digits.groups(), start)
+  claim row.worth(start, end) == worth_from(row.summarized.groups(), start)
 
   decreases end - start
 
@@ -61,7 +61,7 @@ proof fn worth_is_the_rows(row: FlatDigits, start: Int) {
 proof fn worth_in_one_group(row: FlatDigits, number: Int, at: Int) {
   require 0 <= number, 0 <= at <= group_size
   claim row.worth(number * group_size + at, (number + 1) * group_size)
-    == group_worth(group_in(row.digits.groups(), number), at)
+    == group_worth(group_in(row.summarized.groups(), number), at)
   decreases group_size - at
 
   if at < group_size { worth_in_one_group(row, number, at + 1) }
@@ -69,7 +69,7 @@ proof fn worth_in_one_group(row: FlatDigits, number: Int, at: Int) {
 
 proof fn word_is_two_groups(row: FlatDigits, number: Place) {
   spec start = number * word_size
-  spec groups = row.digits.groups()
+  spec groups = row.summarized.groups()
 
   claim row.worth(start, start + word_size)
     == group_worth(group_in(groups, 2 * number), 0)
