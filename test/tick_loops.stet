@@ -41,9 +41,11 @@ fn find_loops(path: [Text], edit loops: Map<Text, Text>) {
   }
 }
 
-// `stet asm` prints a method's name after its module's, but only takes it by itself.
+// `stet asm` prints a name after its module's. It doesn't take that form for a method, or for a
+// function in one of the parts of counters.stet.
 fn without_module(name: Str) -> Str {
-  if name.cut('.') is (_, some(rest)) and rest.has('.') { rest } else { name }
+  (owner, some(rest)) = name.cut('.') else return name
+  if rest.has('.') or owner == "counters" { rest } else { name }
 }
 
 fn is_file_and_line(text: Str) -> Bool {
