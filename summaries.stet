@@ -32,11 +32,12 @@ const blank_group: Group = [0; group_size]
 
 data Summary { low: Digit, high: Digit }
 
-// Level 0 has the digits themselves. An update's writes are usually close together, so the value of
-// the group that was last written is kept, to save summing it again.
-pub type Summarized { levels: [List<Group>; top + 1], last_number: Size, last_value: Int }
-  claim @last_value == group_worth(group_in(@levels[0], @last_number), 0)
-  claim @last_value.abs() < 2 * group_base
+// The group of digits that was last written, and the number that they make. An update's writes are
+// usually close together, so this saves summing that group again.
+type LastWritten { number: Size, value: Int }
+
+pub type Summarized { levels: [List<Group>; top + 1], last_written: LastWritten }
+  claim @last_written.is_true_of(@levels[0])
   claim 1 <= @levels[0].size <= max_groups and @levels[top].size == 1
   claim every level in 0..top { summarizes(@levels[level + 1], @levels[level]) }
 
@@ -52,8 +53,8 @@ pub fn Summarized.new(take groups: List<Group>) -> Summarized {
     levels[level + 1] = summarize_level(levels[level])
   }
 
-  last_value = value_of(levels[0][0])
-  Summarized { levels, last_number: 0, last_value }
+  last_written = LastWritten { number: 0, value: value_of(levels[0][0]) }
+  Summarized { levels, last_written }
 }
 
 // Returns how many places there are. Any higher one reads as 0.
@@ -76,33 +77,51 @@ pub fn Summarized.set(edit self, place: Place, digit: Digit) {
   // It sums one group on each level at most.
   claim value_of.calls.size <= 6
 
-  var number = place / group_size
-  edit group = @levels[0][number]
-  if number != @last_number { (@last_number, @last_value) = (number, value_of(group)) }
+  summary = write_digit(edit @levels[0], edit @last_written, place, digit)
+  pass_up(edit @levels, place / group_size, summary)
+}
+
+// Returns the new summary of the digit's group.
+inline fn write_digit(
+  edit groups: [Group],
+  edit last: LastWritten,
+  place: Place,
+  digit: Digit,
+) -> Summary {
+  proved require place < groups.size * group_size and last.is_true_of(groups)
+  claim last.is_true_of(groups) and result.stands_for(groups[place / group_size])
+
+  (number, at) = (place / group_size, place % group_size)
+  edit group = groups[number]
+  if number != last.number { last = LastWritten { number, value: value_of(group) } }
   spec before = group
-  @last_value += Int(digit - group[place % group_size]) << (place % group_size)
-  group[place % group_size] = digit
-  proof write_changes_worth(before, group, place % group_size, 0)
-  spec written = @levels[0]
-  for level in 0..top {
-    invariant @levels[0] == written and 0 <= number < @levels[level].size and @levels[top].size == 1
+  last.value += Int(digit - group[at]) << at
+  group[at] = digit
+  proof write_changes_worth(before, group, at, 0)
+  summarize(group, last.value)
+}
 
-    // Only the summary of the group that was just written can be out of date.
-    invariant every other in 0..top {
-      summarizes_all_but(
-        @levels[other + 1],
-        @levels[other],
-        if other == level { number } else { -1 },
-      )
-    }
+// Takes the new summary of one group of level 0, and brings each level above up to date. It stops
+// at the first that doesn't change.
+inline fn pass_up(edit levels: [List<Group>; top + 1], written: Size, first: Summary) {
+  proved require levels[top].size == 1 and is_stale_only_at(levels, 0, written)
+  proved require written < levels[0].size and first.stands_for(levels[0][written])
+  claim levels[0] == (old levels)[0] and levels[top].size == 1
+  claim every level in 0..top { summarizes(levels[level + 1], levels[level]) }
 
-    value = if level == 0 { @last_value } else { value_of(@levels[level][number]) }
-    summary = summarize(@levels[level][number], value)
-    edit above = @levels[level + 1][number / summaries_per_group]
+  var number = written, summary = first
+  for level in 1..=top {
+    invariant levels[0] == (old levels)[0] and levels[top].size == 1
+    invariant 0 <= number < levels[level - 1].size and summary.stands_for(levels[level - 1][number])
+    invariant is_stale_only_at(levels, level - 1, number)
+
+    edit above = levels[level][number / summaries_per_group]
     at = 2 * (number % summaries_per_group)
     if above[at] == summary.low and above[at + 1] == summary.high { return }
     above[at] = summary.low
     above[at + 1] = summary.high
+    if level == top { return }
+    summary = summarize(above, value_of(above))
     number /= summaries_per_group
   }
 }
@@ -208,6 +227,10 @@ fn width_of(group: Group, count: Size) -> Size {
 
 pub spec fn Summarized.groups(self) -> [Group] { @levels[0] }
 
+spec fn LastWritten.is_true_of(self, groups: [Group]) -> Bool {
+  @value == group_worth(group_in(groups, @number), 0) and @value.abs() < 2 * group_base
+}
+
 pub spec fn group_in(groups: [Group], number: Int) -> Group { groups.get(number) else blank_group }
 
 pub spec fn digit_in(groups: [Group], place: Int) -> Digit {
@@ -232,6 +255,13 @@ pub spec fn worth_from(groups: [Group], place: Int) -> Int {
 // Whether one level has the summaries of another's groups.
 spec fn summarizes(above: [Group], groups: [Group]) -> Bool {
   summarizes_all_but(above, groups, -1)
+}
+
+// Whether every summary is up to date, except perhaps that of one group.
+spec fn is_stale_only_at(levels: [List<Group>; top + 1], level: Int, number: Int) -> Bool {
+  every other in 0..top {
+    summarizes_all_but(levels[other + 1], levels[other], if other == level { number } else { -1 })
+  }
 }
 
 spec fn summarizes_all_but(above: [Group], groups: [Group], skipped: Int) -> Bool {
