@@ -25,6 +25,7 @@ part general
 part plan
 part prepared
 part proofs/binary
+part proofs/calls
 part proofs/laws
 part proofs/runs
 part proofs/series

@@ -3,7 +3,7 @@
 part of counters
 
 // Adding and subtracting are mirror images, so the comments below speak only of adding.
-type Step = i8 where it == 1 or it == -1
+internal type Step = i8 where it == 1 or it == -1
 
 // A record that's still being written.
 type Draft<S: Store> { slots: [Rewrite; max_rewrites], size: Size, plan: ProofOnly<Plan<S>> }

@@ -2,7 +2,7 @@
 part of counters
 
 // What a Counter or a PreparedCounter has at each place.
-trait AnyCounter {
+internal trait AnyCounter {
   spec digit_at(self, place: Place) -> Digit
   spec link_at(self, place: Place) -> Int
 }
@@ -24,7 +24,7 @@ pub spec fn Update.replays<C: AnyCounter>(self, before: C, after: C) -> Bool {
   writes_replay(@rewrites(), before, after)
 }
 
-spec fn writes_replay<C: AnyCounter>(writes: [Rewrite], before: C, after: C) -> Bool {
+internal spec fn writes_replay<C: AnyCounter>(writes: [Rewrite], before: C, after: C) -> Bool {
   (every at, write in writes {
     write.before == digit_after(before, writes[..at], write.place) and write.after != write.before
   }) and every place: Place { after.digit_at(place) == digit_after(before, writes, place) }

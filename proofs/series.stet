@@ -216,46 +216,25 @@ proof fn plan_has_one_record<S: Store>(plan: Plan<S>, a: [Rewrite], b: [Rewrite]
   }
 }
 
-internal proof fn power_records_match(
-  before: Counter,
-  after_power: Counter,
-  after_amount: Counter,
+internal proof fn power_records_match<S: Store>(
+  before: S,
+  after_power: S,
+  after_amount: S,
   exponent: Size,
-  amount: Amount,
   step: Step,
-  by_power: Update,
-  by_amount: Updates,
+  by_power: [Rewrite],
+  by_amount: [Rewrite],
 ) {
-  spec plan = Plan.start(before.digits)
+  spec plan = Plan.start(before)
 
-  require exponent < amount_bits, amount == 1 << exponent
-  require before.becomes(after_power, exponent, step, by_power)
-  require before.becomes_by(after_amount, amount, step, by_amount)
+  require exponent < amount_bits
+  require Call { operand: :power(exponent), step }.follows_plan(before, after_power, by_power)
+  require Call { operand: :amount(1 << exponent), step }.follows_plan(
+    before, after_amount, by_amount,
+  )
 
-  claim by_power.rewrites() == by_amount.rewrites()
+  claim by_power == by_amount
 
   power_is_one_update(plan, exponent, step)
-  plan_has_one_record(plan.update(exponent, step), by_power.rewrites(), by_amount.rewrites())
-}
-
-internal proof fn prepared_power_records_match(
-  before: PreparedCounter,
-  after_power: PreparedCounter,
-  after_amount: PreparedCounter,
-  exponent: Size,
-  amount: Amount,
-  step: Step,
-  by_power: Update,
-  by_amount: Updates,
-) {
-  spec plan = Plan.start(before.digits)
-
-  require exponent < amount_bits, amount == 1 << exponent
-  require before.becomes(after_power, exponent, step, by_power)
-  require before.becomes_by(after_amount, amount, step, by_amount)
-
-  claim by_power.rewrites() == by_amount.rewrites()
-
-  power_is_one_update(plan, exponent, step)
-  plan_has_one_record(plan.update(exponent, step), by_power.rewrites(), by_amount.rewrites())
+  plan_has_one_record(plan.update(exponent, step), by_power, by_amount)
 }

@@ -14,46 +14,6 @@ internal spec fn Counter.has_bits(self, n: Int, count: Int) -> Bool {
   }
 }
 
-internal spec fn Counter.becomes(
-  self,
-  after: Counter,
-  place: Size,
-  step: Step,
-  record: Update,
-) -> Bool {
-  record.follows_plan(@digits, after.digits, place, step)
-}
-
-internal spec fn PreparedCounter.becomes(
-  self,
-  after: PreparedCounter,
-  place: Size,
-  step: Step,
-  record: Update,
-) -> Bool {
-  record.follows_plan(@digits, after.digits, place, step)
-}
-
-internal spec fn Counter.becomes_by(
-  self,
-  after: Counter,
-  amount: Amount,
-  step: Step,
-  record: Updates,
-) -> Bool {
-  record.follows_plan(@digits, after.digits, amount, step)
-}
-
-internal spec fn PreparedCounter.becomes_by(
-  self,
-  after: PreparedCounter,
-  amount: Amount,
-  step: Step,
-  record: Updates,
-) -> Bool {
-  record.follows_plan(@digits, after.digits, amount, step)
-}
-
 spec fn Plan.has_cells_of<S: Store, T: Store>(self, other: Plan<T>) -> Bool {
   every place: Place {
     @digit(place) == other.digit(place) and @link(place) == other.link(place)
@@ -148,59 +108,39 @@ proof fn series_match(
 internal proof fn twins_stay_twins(
   prepared: PreparedCounter,
   prepared_after: PreparedCounter,
-  ours: Update,
+  ours: [Rewrite],
   counter: Counter,
   counter_after: Counter,
-  theirs: Update,
-  place: Size,
-  step: Step,
+  theirs: [Rewrite],
+  call: Call,
 ) {
-  spec a = Plan.start(prepared.digits).update(place, step)
-  spec b = Plan.start(counter.digits).update(place, step)
+  spec a = Plan.start(prepared.digits)
+  spec b = Plan.start(counter.digits)
 
   require prepared.is_twin_of(counter)
-  require prepared.becomes(prepared_after, place, step, ours)
-  require counter.becomes(counter_after, place, step, theirs)
+  require call.follows_plan(prepared.digits, prepared_after.digits, ours)
+  require call.follows_plan(counter.digits, counter_after.digits, theirs)
 
-  claim prepared_after.is_twin_of(counter_after) and ours.rewrites() == theirs.rewrites()
+  claim prepared_after.is_twin_of(counter_after) and ours == theirs
 
-  updates_match(:start(prepared.digits), :start(counter.digits), place, step)
-  same_writes_have_one_record(a, b, ours.rewrites(), theirs.rewrites())
-}
+  match call.operand {
+    :power(exponent) => updates_match(a, b, exponent, call.step)
+    :amount(amount) => series_match(a, b, amount, amount.bit_width(), call.step)
+  }
 
-internal proof fn twins_stay_twins_by(
-  prepared: PreparedCounter,
-  prepared_after: PreparedCounter,
-  ours: Updates,
-  counter: Counter,
-  counter_after: Counter,
-  theirs: Updates,
-  amount: Amount,
-  step: Step,
-) {
-  spec a = Plan.start(prepared.digits).update_each_bit(amount, amount.bit_width(), step)
-  spec b = Plan.start(counter.digits).update_each_bit(amount, amount.bit_width(), step)
-
-  require prepared.is_twin_of(counter)
-  require prepared.becomes_by(prepared_after, amount, step, ours)
-  require counter.becomes_by(counter_after, amount, step, theirs)
-
-  claim prepared_after.is_twin_of(counter_after) and ours.rewrites() == theirs.rewrites()
-
-  series_match(:start(prepared.digits), :start(counter.digits), amount, amount.bit_width(), step)
-  same_writes_have_one_record(a, b, ours.rewrites(), theirs.rewrites())
+  same_writes_have_one_record(a.make(call), b.make(call), ours, theirs)
 }
 
 internal proof fn next_bit_is_one_write(
   before: Counter,
   after: Counter,
-  record: Update,
+  record: [Rewrite],
   n: Int,
   place: Size,
   step: Step,
 ) {
   require before.has_bits(n, place), flat.signed_bit(n, place) == step
-  require before.becomes(after, place, step, record)
+  require Call { operand: :power(place), step }.follows_plan(before.digits, after.digits, record)
   claim after.has_bits(n, place + 1)
 
   prove identical(
