@@ -62,6 +62,7 @@ inline fn update_each_bit<S: Store>(
     bits: 0,
   }
 
+  // test/tick_loops.stet allows a tick this loop, of at most 63 passes, by the line's exact text.
   for exponent in 0..amount.bit_width() {
     // Each update leaves the runs in order, which is all that the next one needs.
     invariant row.is_sound() and Plan.start(row).is_in_order(0)
@@ -104,6 +105,7 @@ inline fn Updates.add_bit(edit self, writes: [Rewrite]) {
   claim @rewrites() == (old self).rewrites() + writes and @bits == old @bits + 1
   claim every bit in 0..@bits { @starts[bit] == (old @starts)[bit] }
 
+  // test/tick_loops.stet allows a tick this loop, of at most 4 passes, by the line's exact text.
   for at, each in writes { @slots[@size + at] = each }
   @size += writes.size
   @bits += 1

@@ -52,7 +52,8 @@ pub fn PreparedCounter.new(places: Int, start: big.Integer) -> PreparedCounter f
     }
   }
 
-  // Only the rehearsal could panic, and that takes no input.
+  // Only the rehearsal could panic, and that takes no input. The prover can't rule that out through
+  // an amount's loop unless the call is inlined, and then a tick wouldn't run the rehearsed copy.
   claim never panics except [climb, flat.out_of_places]
   claim never uses climb except [rehearse]
   claim never uses flat.out_of_places except [rehearse]
@@ -67,18 +68,27 @@ pub fn PreparedCounter.new(places: Int, start: big.Integer) -> PreparedCounter f
 }
 
 // Runs all the code that a tick can, on a scratch counter, so that the system has mapped it. That
-// only helps if a caller's ticks run this same copy of the code. So the calls that do more than
-// pass on their arguments are marked `simd`, which keeps them from being inlined.
+// only helps if a caller's ticks run this same copy of the code, and not one that was inlined.
+// test/code_pages.stet fails if these calls miss an instruction.
 fn rehearse() {
-  var scratch = PreparedCounter { places: 64, digits: FlatDigits.new(64, big.Integer.from_int(0)) }
+  // Two groups, so that carries cross from one into the next.
+  places = 2 * summaries.group_size
+  var scratch = PreparedCounter { places, digits: FlatDigits.new(places, big.Integer.from_int(0)) }
+
+  // There's a turn for each amount of five bits. The powers take turns among a few neighboring
+  // places, so that each meets the runs that the others leave.
+  (turns, neighbors) = (1 << 5, 3)
+
+  // From here, four of an amount's bits are at the top of a group, and the fifth is in the next.
+  near_edge = summaries.group_size - 4
 
   // Each call makes every kind of carry and repair, starting from digits of the other sign. At the
   // top of a group, they also make every kind of summary.
-  for lowest in [0, 28] {
-    for turn in 0..32 { scratch.add_power(lowest + turn % 3) }
-    for turn in 0..32 { scratch.subtract_power(lowest + turn % 3) }
-    for amount in reverse 0..32 { scratch.add_amount(amount << lowest) }
-    for amount in reverse 0..32 { scratch.subtract_amount(amount << lowest) }
+  for lowest in [0, near_edge] {
+    for turn in 0..turns { scratch.add_power(lowest + turn % neighbors) }
+    for turn in 0..turns { scratch.subtract_power(lowest + turn % neighbors) }
+    for amount in reverse 0..turns { scratch.add_amount(amount << lowest) }
+    for amount in reverse 0..turns { scratch.subtract_amount(amount << lowest) }
     _ = scratch.sign()
   }
 }
@@ -119,6 +129,9 @@ pub fn PreparedCounter.subtract_power(edit self, exponent: Size) -> ignorable Up
 
 // Adds an amount that's below 2^places, as one update for each of its 1 bits. So it may rewrite
 // four digits for each.
+//
+// `simd` isn't here for vectors. It prevents inlining, so that a tick runs the copy of this code
+// that `rehearse` ran.
 pub simd fn PreparedCounter.add_amount(edit self, amount: Amount) -> ignorable Updates {
   require amount.bit_width() <= @places
   claim @sum() == (old self).sum() + amount and @places == old @places
@@ -136,6 +149,8 @@ pub simd fn PreparedCounter.add_amount(edit self, amount: Amount) -> ignorable U
 }
 
 // Subtracts the amount in the same way. The value may go below 0.
+//
+// `simd` only prevents inlining, so that a tick runs the copy of this code that `rehearse` ran.
 pub simd fn PreparedCounter.subtract_amount(edit self, amount: Amount) -> ignorable Updates {
   require amount.bit_width() <= @places
   claim @sum() == (old self).sum() - amount and @places == old @places
@@ -153,6 +168,8 @@ pub simd fn PreparedCounter.subtract_amount(edit self, amount: Amount) -> ignora
 }
 
 // Returns -1, 0 or 1. It reads 32 digits of a summary, however many of the counter's cancel.
+//
+// `simd` only prevents inlining, so that a tick runs the copy of this code that `rehearse` ran.
 pub simd fn PreparedCounter.sign(self) -> Int {
   claim result == sign_of(@sum())
   claim never panics

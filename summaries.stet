@@ -110,6 +110,8 @@ inline fn pass_up(edit levels: [List<Group>; top + 1], written: Size, first: Sum
   claim every level in 0..top { summarizes(levels[level + 1], levels[level]) }
 
   var number = written, summary = first
+
+  // test/tick_loops.stet allows a tick this loop, of at most 6 passes, by the line's exact text.
   for level in 1..=top {
     invariant levels[0] == (old levels)[0] and levels[top].size == 1
     invariant 0 <= number < levels[level - 1].size and summary.stands_for(levels[level - 1][number])
