@@ -4,10 +4,12 @@
 import exec { any_argument }
 
 // Add a loop here only if its passes don't depend on the places, and put its bound in README.md.
+// Before you change a loop that's here, time the benchmarks' old and new builds in turn. Its shape
+// can cost a tick a tenth of its time, which is too little for a test to see.
 const bounded_loops: List<Text> = [
   `for exponent in 0..amount.bit_width() {`,               // An amount has at most 63 bits.
   `for at, each in writes { @slots[@size + at] = each }`,  // An update has at most 4 writes.
-  `for level in 1..=top {`,                                // There are 6 levels of summaries.
+  `for level in 0..top {`,                                 // There are 6 levels of summaries.
 ]
 
 // One of these stops the program. The other clears an amount's record, whose size is fixed.
