@@ -17,3 +17,4 @@ These are for every counter, prepared or not, unless they say otherwise. An upda
 - An amount that's out of range panics before any digit is rewritten.
 - If both the number of places and the starting value are wrong, the failure is about the places.
 - A prepared counter's digit at any place that no carry has reached is 0, however high the place.
+- The course sets its deadline by a prepared tick where every digit cancels. Where that tick's speed and tidier code conflict, speed comes first.

@@ -77,19 +77,13 @@ pub fn Summarized.set(edit self, place: Place, digit: Digit) {
   // It sums one group on each level at most.
   claim value_of.calls.size <= 6
 
-  summary = write_digit(edit @levels[0], edit @last_written, place, digit)
-  pass_up(edit @levels, place / group_size, summary)
+  write_digit(edit @levels[0], edit @last_written, place, digit)
+  pass_up(edit @levels, @last_written)
 }
 
-// Returns the new summary of the digit's group.
-inline fn write_digit(
-  edit groups: [Group],
-  edit last: LastWritten,
-  place: Place,
-  digit: Digit,
-) -> Summary {
+inline fn write_digit(edit groups: [Group], edit last: LastWritten, place: Place, digit: Digit) {
   proved require place < groups.size * group_size and last.is_true_of(groups)
-  claim last.is_true_of(groups) and result.stands_for(groups[place / group_size])
+  claim last.is_true_of(groups) and last.number == place / group_size
 
   (number, at) = (place / group_size, place % group_size)
   edit group = groups[number]
@@ -98,32 +92,35 @@ inline fn write_digit(
   last.value += Int(digit - group[at]) << at
   group[at] = digit
   proof write_changes_worth(before, group, at, 0)
-  summarize(group, last.value)
 }
 
-// Takes the new summary of one group of level 0, and brings each level above up to date. It stops
-// at the first that doesn't change.
-inline fn pass_up(edit levels: [List<Group>; top + 1], written: Size, first: Summary) {
-  proved require levels[top].size == 1 and is_stale_only_at(levels, 0, written)
-  proved require written < levels[0].size and first.stands_for(levels[0][written])
+// Brings each level above the group that was just written up to date. It stops at the first that
+// doesn't change.
+//
+// Speed comes before tidiness here. Summarizing level 0 before the loop would remove its special
+// case, and run fewer instructions. But on an AMD processor, a tick where every digit cancels then
+// takes over a tenth longer. So time any change with bench/tick.stet, on AMD as well as Intel.
+inline fn pass_up(edit levels: [List<Group>; top + 1], written: LastWritten) {
+  proved require levels[top].size == 1 and is_stale_only_at(levels, 0, written.number)
+  proved require written.number < levels[0].size and written.is_true_of(levels[0])
   claim levels[0] == (old levels)[0] and levels[top].size == 1
   claim every level in 0..top { summarizes(levels[level + 1], levels[level]) }
 
-  var number = written, summary = first
+  var number = written.number
 
   // test/tick_loops.stet allows a tick this loop, of at most 6 passes, by the line's exact text.
-  for level in 1..=top {
+  for level in 0..top {
     invariant levels[0] == (old levels)[0] and levels[top].size == 1
-    invariant 0 <= number < levels[level - 1].size and summary.stands_for(levels[level - 1][number])
-    invariant is_stale_only_at(levels, level - 1, number)
+    invariant 0 <= number < levels[level].size and (level > 0 or number == written.number)
+    invariant is_stale_only_at(levels, level, number)
 
-    edit above = levels[level][number / summaries_per_group]
+    value = if level == 0 { written.value } else { value_of(levels[level][number]) }
+    summary = summarize(levels[level][number], value)
+    edit above = levels[level + 1][number / summaries_per_group]
     at = 2 * (number % summaries_per_group)
     if above[at] == summary.low and above[at + 1] == summary.high { return }
     above[at] = summary.low
     above[at + 1] = summary.high
-    if level == top { return }
-    summary = summarize(above, value_of(above))
     number /= summaries_per_group
   }
 }
